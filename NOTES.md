@@ -1,0 +1,14 @@
+# Notes
+
+## Open questions
+- **Which bus is it?** SPEC.md describes classic CAN without naming it, so the driver follows that: identifiers of 11 or 29 bits, up to eight bytes, and CAN's error counters. There are no remote or CAN FD frames, and nothing is received.
+- **Should backing off delay the brake too?** We say no. The caller names the identifiers that are critical, and those are retried through any noise. The price is that one of them can force the controller off the wire, where a pause might have avoided that.
+- **When does a message that can't leave get its result?** SPEC.md gives no deadline, so a message waits through any outage, and may leave late. A caller that has a deadline cancels the message, and gets a result that way.
+
+## Rules that must always hold
+1. My urgent message never sits behind chatter. When all three mailboxes hold less urgent messages, a withdrawal begins at the next service, and a queue full of chatter doesn't keep my message out.
+2. Nothing is sent twice. A message that left during its withdrawal is never queued again.
+3. Messages that share an identifier go out in the order that I gave them.
+4. I get exactly one result for every message, and it says "sent" exactly when the message crossed the wire.
+5. An interrupt's work has a fixed ceiling, whatever is waiting and whatever the controller does.
+6. Being forced off the wire loses no message, and the driver comes back by itself.
