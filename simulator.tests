@@ -1,0 +1,52 @@
+import ./can { Id }
+
+// One of these takes 130 microseconds.
+fn frame(number: Int, byte: u8 = 0) -> Frame { Frame(Id.standard(number), [byte]) }
+
+fn Bus.pass(edit self, time: Duration) {
+  deadline = @now + time
+  while @run_until(deadline) {}
+}
+
+fn Bus.frames(self) -> List<Frame> { @delivered.map(transmission => transmission.frame) }
+
+test "the lowest identifier wins, whichever node has it" {
+  var bus = Bus()
+  bus.load(0, frame(9))
+  bus.load(1, frame(3))
+  bus.send_from_other_node(frame(5))
+  bus.pass(1ms)
+  expect bus.frames() == [frame(3), frame(5), frame(9)]
+}
+
+test "mailboxes that tie go by number, and not by age" {
+  var bus = Bus()
+  bus.load(2, frame(7, 1))
+  bus.load(0, frame(7, 2))
+  bus.pass(1ms)
+  expect bus.frames() == [frame(7, 2), frame(7, 1)]
+}
+
+test "a run stops at the interrupt for a frame that has left" {
+  var bus = Bus()
+  bus.load(0, frame(1))
+  expect bus.run_until(1ms) and bus.now == 130us and bus.status(0) == :sent
+  expect not bus.run_until(1ms) and bus.now == 1ms
+}
+
+test "a withdrawal in time keeps the frame off the wire" {
+  var bus = Bus()
+  bus.load(0, frame(1))
+  bus.withdraw(0)
+  bus.pass(1ms)
+  expect bus.status(0) == :withdrawn and bus.delivered.is_empty()
+}
+
+test "a withdrawal is too late once the frame has started" {
+  var bus = Bus()
+  bus.load(0, frame(1))
+  bus.pass(each(1us, 129us, 130us))
+  bus.withdraw(0)
+  bus.pass(1ms)
+  expect bus.status(0) == :sent and bus.frames() == [frame(1)]
+}
