@@ -1,0 +1,25 @@
+// A message on its way through the driver, and the result that it ends with.
+
+import ./can { Frame, Id }
+
+// Identifies a message. A driver numbers its messages from 0, in the order that it accepts them.
+pub type Ticket = distinct Int
+
+// What became of a message. Only one that's `sent` has crossed the wire.
+pub type Outcome = sent
+
+// A message's result.
+pub data Receipt { ticket: Ticket, frame: Frame, outcome: Outcome }
+
+pub data Message { ticket: Ticket, frame: Frame }
+
+pub fn Message.id(self) -> Id { @frame.id }
+
+// The order that messages go out in: the most urgent first, and then the oldest.
+pub fn Message.goes_before(self, other: Message) -> Bool {
+  @id() < other.id() or (@id() == other.id() and @ticket < other.ticket)
+}
+
+pub fn Message.receipt(self, outcome: Outcome) -> Receipt {
+  Receipt { ticket: @ticket, frame: @frame, outcome }
+}

@@ -1,0 +1,28 @@
+import random
+
+test "the heap agrees with a sorted list, from empty to full and back" (seed: u32) {
+  var rng = random.new(seed), queue = Queue<40>(), plain = List<Message>()
+  for step in 0..400 {
+    message = Message { ticket: Ticket(step), frame: Frame(Id.standard(rng.below(12)), []) }
+    push_chance = if step < 200 { 0.7 } else { 0.1 }
+    if plain.is_empty() or (plain.size < 40 and rng.chance(push_chance)) {
+      queue.push(message)
+      plain.push(message)
+    } else {
+      at = if rng.chance(0.3) { 0 } else { rng.below(plain.size) }
+      gone = queue.messages()[at]
+      plain.retain(other => other != gone)
+      if rng.chance(0.6) {
+        queue.remove(at)
+      } else {
+        queue.replace(at, message)
+        plain.push(message)
+      }
+    }
+
+    plain.sort_by(other => (other.frame.id.number(), Int(other.ticket)))
+    expect queue.size == plain.size and plain.all(other => queue.messages().has(other))
+    expect queue.first() == plain.first()
+    if plain.last() is some(last) { expect queue.messages()[queue.find_last()] == last }
+  }
+}
