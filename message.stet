@@ -13,6 +13,9 @@ pub data Receipt { ticket: Ticket, frame: Frame, outcome: Outcome }
 
 pub data Message { ticket: Ticket, frame: Frame }
 
+// Fills the unused part of an array.
+pub const blank = Message { ticket: Ticket(0), frame: Frame(Id.standard(0), []) }
+
 pub fn Message.id(self) -> Id { @frame.id }
 
 // The order that messages go out in: the most urgent first, and then the oldest.

@@ -1,15 +1,11 @@
 // The messages that are waiting for a mailbox, as a binary heap. It's kept in an array because the
 // standard Heap may allocate, and can't remove an item from its middle.
 
-import ./can { Frame, Id }
-import ./message { Message, Ticket }
+import ./message { Message, blank }
 
 pub type Queue<n> { items: [Message; n], pub readonly size: Size } where size <= n
 
-pub fn Queue.new<n>() -> Queue<n> {
-  unused = Message { ticket: Ticket(0), frame: Frame(Id.standard(0), []) }
-  Queue { items: [unused; n], size: 0 }
-}
+pub fn Queue.new<n>() -> Queue<n> { Queue { items: [blank; n], size: 0 } }
 
 // The messages in no useful order. Other methods take and return positions in this slice.
 pub fn Queue.messages<n>(self) -> [Message] { @items[..@size] }

@@ -1,4 +1,6 @@
 import random
+import ./can { Frame, Id }
+import ./message { Ticket }
 
 test "the heap agrees with a sorted list, from empty to full and back" (seed: u32) {
   var rng = random.new(seed), queue = Queue<40>(), plain = List<Message>()

@@ -1,0 +1,48 @@
+// A small driver on a simulated bus, for the tests beside this file.
+import ../can { Controller, Frame, Id }
+import ../mailboxes { Driver, Outcome, Receipt }
+import ../simulator { Bus }
+
+pub const capacity = 6
+
+// One of these takes 130 microseconds on the wire.
+pub fn frame(number: Int, byte: u8 = 0) -> Frame { Frame(Id.standard(number), [byte]) }
+
+pub const brake = frame(0x010)
+pub const speed = frame(0x400)
+pub const battery = frame(0x500)
+pub const trip = frame(0x600)
+
+pub data Rig {
+  driver: Driver<capacity> = Driver.new(),
+  bus: Bus = Bus(),
+  receipts: List<Receipt> = [],
+}
+
+pub fn Rig.send(edit self, frames: [Frame]) {
+  for next in frames { _ = @driver.send(next) }
+}
+
+pub fn Rig.service(edit self) {
+  report = with Controller = edit @bus { @driver.service() }
+  @receipts.extend(report.receipts())
+}
+
+// Lets time pass, with a service now and whenever the driver needs one.
+pub fn Rig.run(edit self, time: Duration) {
+  deadline = @bus.now + time
+  @service()
+  while @bus.run_until(deadline) { @service() }
+}
+
+// Lets time pass with no service, as when interrupts are masked.
+pub fn Rig.coast(edit self, time: Duration) {
+  deadline = @bus.now + time
+  while @bus.run_until(deadline) {}
+}
+
+pub fn Rig.delivered(self) -> List<Frame> { @bus.delivered.map(transmission => transmission.frame) }
+
+pub fn Rig.outcomes(self, wanted: Frame) -> List<Outcome> {
+  @receipts.filter(receipt => receipt.frame == wanted).map(receipt => receipt.outcome)
+}

@@ -1,0 +1,34 @@
+import ../mailboxes { Full }
+import ./rig { Rig, battery, brake, capacity, frame, speed, trip }
+
+test "messages go out by urgency, and each gets a result with its ticket" {
+  var rig = Rig {}
+  rig.send([trip, speed, battery, brake])
+  rig.run(1ms)
+  expect rig.delivered() == [brake, speed, battery, trip]
+  expect rig.receipts.map(receipt => Int(receipt.ticket)) == [3, 1, 2, 0]
+  expect rig.receipts.all(receipt => receipt.outcome == :sent)
+}
+
+test "one service fills all three mailboxes" {
+  var rig = Rig {}
+  rig.send([trip, speed, battery, brake])
+  rig.service()
+  rig.coast(1ms)
+  expect rig.delivered() == [brake, speed, battery]
+}
+
+test "a later message can't overtake through a lower mailbox" {
+  var rig = Rig {}
+  rig.send([brake, frame(0x300, 1), frame(0x300, 2), frame(0x300, 3)])
+  rig.run(1ms)
+  expect rig.delivered() == [brake, frame(0x300, 1), frame(0x300, 2), frame(0x300, 3)]
+}
+
+test "a full queue refuses a message" {
+  var rig = Rig {}
+  rig.send([speed; capacity])
+  expect rig.send([each(speed, trip)]) fails Full {}
+  rig.run(2ms)
+  expect rig.delivered() == [speed; capacity]
+}
