@@ -36,7 +36,7 @@ fn Report.add(edit self, receipt: Receipt) {
 }
 
 // A message that's in a mailbox.
-type Loaded { message: Message }
+type Loaded { message: Message, is_withdrawing: Bool = false }
 
 // A driver with room for n messages to wait, besides those in the mailboxes.
 pub type Driver<n> {
@@ -68,12 +68,26 @@ pub fn Driver.service<n>(edit self) -> Report uses Controller {
   var report = Report {}
   for mailbox in 0..mailbox_count { @collect(mailbox, edit report) }
 
-  for _ in 0..mailbox_count {
-    next = @waiting.first() else break
-    @load(@mailbox_for(next.id()) else break, next)
-  }
-
+  @refill(edit report)
   report
+}
+
+// Loads messages in order. While the next one can't be loaded, it withdraws less urgent ones, which
+// would otherwise go out ahead of it.
+fn Driver.refill<n>(edit self, edit report: Report) {
+  // Each mailbox needs at most one withdrawal and one load.
+  for _ in 0..2 * mailbox_count {
+    next = @waiting.first() else return
+    if @mailbox_for(next.id()) is some(mailbox) {
+      @load(mailbox, next)
+    } else {
+      mailbox = @least_urgent_behind(next.id()) else return
+      @withdraw(mailbox)
+
+      // Most withdrawals finish at once, so the swap needn't wait for another interrupt.
+      @collect(mailbox, edit report)
+    }
+  }
 }
 
 // Returns a free mailbox, if a message with this identifier may be loaded now. Controllers break
@@ -83,6 +97,20 @@ fn Driver.mailbox_for<n>(self, id: Id) -> Mailbox? {
   try @slots.find_where(slot => slot is none)
 }
 
+// Returns the mailbox with the least urgent message, of those that are less urgent than id and
+// aren't being withdrawn yet.
+fn Driver.least_urgent_behind<n>(self, id: Id) -> Mailbox? {
+  var found: Mailbox? = none, highest = id
+  for mailbox, slot in @slots {
+    if slot is some(loaded) and not loaded.is_withdrawing and loaded.message.id() > highest {
+      found = mailbox
+      highest = loaded.message.id()
+    }
+  }
+
+  found
+}
+
 // Moves the first waiting message to a mailbox.
 fn Driver.load<n>(edit self, mailbox: Mailbox, first: Message) {
   @waiting.remove(0)
@@ -90,7 +118,16 @@ fn Driver.load<n>(edit self, mailbox: Mailbox, first: Message) {
   Controller.load(mailbox, first.frame)
 }
 
-// Frees a mailbox if the controller has finished with it.
+// Begins to withdraw a mailbox's message, unless that has already begun.
+fn Driver.withdraw<n>(edit self, mailbox: Mailbox) {
+  if edit @slots[mailbox] is some(loaded) and not loaded.is_withdrawing {
+    loaded.is_withdrawing = true
+    Controller.withdraw(mailbox)
+  }
+}
+
+// Frees a mailbox if the controller has finished with it. A withdrawal may have come too late, so
+// only the controller's word says whether a message left.
 fn Driver.collect<n>(edit self, mailbox: Mailbox, edit report: Report) {
   loaded = @slots[mailbox] else return
   match Controller.status(mailbox) {
