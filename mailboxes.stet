@@ -13,7 +13,10 @@ pub type Ticket = messages.Ticket
 pub type Outcome = messages.Outcome
 pub type Receipt = messages.Receipt
 
-// The driver has no room for the message.
+// The result of a `send`. If an earlier message gave up its place, `dropped` is that one's receipt.
+pub data Accepted { ticket: Ticket, dropped: Receipt? }
+
+// The queue is full of messages that are at least as urgent as the new one.
 pub data Full {}
 
 Full is Shown {
@@ -54,12 +57,23 @@ pub fn Driver.new<n>() -> Driver<n> {
 }
 
 // Queues a frame. It gets to the controller at a later service.
-pub fn Driver.send<n>(edit self, frame: Frame) -> Ticket fails Full {
-  if @waiting.size >= n { fail Full {} }
+pub fn Driver.send<n>(edit self, frame: Frame) -> Accepted fails Full {
   message = Message { ticket: Ticket(@accepted_count), frame }
-  @waiting.push(message)
+  dropped = @enqueue(message)
   @accepted_count += 1
-  message.ticket
+  Accepted { ticket: message.ticket, dropped }
+}
+
+// Adds a new message to the queue. If it takes another's place, this returns that one's receipt.
+fn Driver.enqueue<n>(edit self, message: Message) -> Receipt? {
+  if @waiting.size < n {
+    @waiting.push(message)
+    return none
+  }
+
+  last = @waiting.find_last()
+  if @waiting.messages()[last].id() <= message.id() { fail Full {} }
+  @waiting.replace(last, message).receipt(:evicted)
 }
 
 // Collects results from the mailboxes and refills them. Call it for each of the controller's

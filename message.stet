@@ -6,7 +6,9 @@ import ./can { Frame, Id }
 pub type Ticket = distinct Int
 
 // What became of a message. Only one that's `sent` has crossed the wire.
-pub type Outcome = sent
+pub type Outcome =
+  | sent
+  | evicted  // A more urgent message needed its place in a full queue.
 
 // A message's result.
 pub data Receipt { ticket: Ticket, frame: Frame, outcome: Outcome }

@@ -37,17 +37,21 @@ pub fn Queue.remove<n>(edit self, at: Size) {
   require at < @size
 
   @size -= 1
-  if at < @size { @replace(at, @items[@size]) }
+  if at < @size { _ = @replace(at, @items[@size]) }
 }
 
-pub fn Queue.replace<n>(edit self, at: Size, message: Message) {
+// Swaps the message at a position for another, and returns the one that was there.
+pub fn Queue.replace<n>(edit self, at: Size, message: Message) -> Message {
   require at < @size
 
-  if message.goes_before(@items[at]) {
+  removed = @items[at]
+  if message.goes_before(removed) {
     sift_up(edit @items[..@size], at, message)
   } else {
     sift_down(edit @items[..@size], at, message)
   }
+
+  removed
 }
 
 // Overwrites the item at `start`, and moves parents down until the message has a place.

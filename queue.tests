@@ -17,7 +17,7 @@ test "the heap agrees with a sorted list, from empty to full and back" (seed: u3
       if rng.chance(0.6) {
         queue.remove(at)
       } else {
-        queue.replace(at, message)
+        expect queue.replace(at, message) == gone
         plain.push(message)
       }
     }

@@ -20,7 +20,9 @@ pub data Rig {
 }
 
 pub fn Rig.send(edit self, frames: [Frame]) {
-  for next in frames { _ = @driver.send(next) }
+  for next in frames {
+    if @driver.send(next).dropped is some(receipt) { @receipts.push(receipt) }
+  }
 }
 
 pub fn Rig.service(edit self) {

@@ -25,10 +25,18 @@ test "a later message can't overtake through a lower mailbox" {
   expect rig.delivered() == [brake, frame(0x300, 1), frame(0x300, 2), frame(0x300, 3)]
 }
 
-test "a full queue refuses a message" {
+test "a full queue refuses a message that's no more urgent than any in it" {
   var rig = Rig {}
   rig.send([speed; capacity])
   expect rig.send([each(speed, trip)]) fails Full {}
   rig.run(2ms)
   expect rig.delivered() == [speed; capacity]
+}
+
+test "the brake gets into a full queue, in place of the newest of the least urgent" {
+  var rig = Rig {}
+  rig.send([frame(0x700, 1), frame(0x700, 2), speed, speed, speed, speed, brake])
+  expect rig.outcomes(frame(0x700, 2)) == [:evicted]
+  rig.run(2ms)
+  expect rig.delivered() == [brake, speed, speed, speed, speed, frame(0x700, 1)]
 }
