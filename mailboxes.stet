@@ -10,6 +10,7 @@ import ./message as messages { Message, blank }
 import ./queue { Queue }
 
 pub type Ticket = messages.Ticket
+pub type Kind = messages.Kind
 pub type Outcome = messages.Outcome
 pub type Receipt = messages.Receipt
 
@@ -39,7 +40,13 @@ fn Report.add(edit self, receipt: Receipt) {
 }
 
 // A message that's in a mailbox.
-type Loaded { message: Message, is_withdrawing: Bool = false }
+type Loaded {
+  message: Message,
+  is_withdrawing: Bool = false,
+
+  // Set once the message is no longer wanted. It's the result if the withdrawal is in time.
+  drop_reason: Outcome? = none,
+}
 
 // A driver with room for n messages to wait, besides those in the mailboxes.
 pub type Driver<n> {
@@ -57,15 +64,26 @@ pub fn Driver.new<n>() -> Driver<n> {
 }
 
 // Queues a frame. It gets to the controller at a later service.
-pub fn Driver.send<n>(edit self, frame: Frame) -> Accepted fails Full {
-  message = Message { ticket: Ticket(@accepted_count), frame }
+pub fn Driver.send<n>(edit self, frame: Frame, kind: Kind = :event) -> Accepted fails Full {
+  message = Message { ticket: Ticket(@accepted_count), frame, kind }
   dropped = @enqueue(message)
   @accepted_count += 1
+  for edit slot in @slots {
+    if edit slot is some(loaded) and message.outdates(loaded.message) {
+      loaded.drop_reason = :replaced
+    }
+  }
+
   Accepted { ticket: message.ticket, dropped }
 }
 
 // Adds a new message to the queue. If it takes another's place, this returns that one's receipt.
 fn Driver.enqueue<n>(edit self, message: Message) -> Receipt? {
+  if message.kind == :reading
+      and @waiting.messages().find_where(older => message.outdates(older)) is some(at) {
+    return @waiting.replace(at, message).receipt(:replaced)
+  }
+
   if @waiting.size < n {
     @waiting.push(message)
     return none
@@ -80,7 +98,10 @@ fn Driver.enqueue<n>(edit self, message: Message) -> Receipt? {
 // interrupts, and after giving the driver messages.
 pub fn Driver.service<n>(edit self) -> Report uses Controller {
   var report = Report {}
-  for mailbox in 0..mailbox_count { @collect(mailbox, edit report) }
+  for mailbox in 0..mailbox_count {
+    if @slots[mailbox] is some(loaded) and loaded.drop_reason is not none { @withdraw(mailbox) }
+    @collect(mailbox, edit report)
+  }
 
   @refill(edit report)
   report
@@ -147,7 +168,10 @@ fn Driver.collect<n>(edit self, mailbox: Mailbox, edit report: Report) {
   match Controller.status(mailbox) {
     :pending => return
     :sent => report.add(loaded.message.receipt(:sent))
-    :withdrawn => @waiting.push(loaded.message)
+    :withdrawn => match loaded.drop_reason {
+      some(reason) => report.add(loaded.message.receipt(reason))
+      none => @waiting.push(loaded.message)
+    }
   }
 
   @slots[mailbox] = none

@@ -5,15 +5,19 @@ import ./can { Frame, Id }
 // Identifies a message. A driver numbers its messages from 0, in the order that it accepts them.
 pub type Ticket = distinct Int
 
+// Every event matters, but a reading is outdated by the next reading with its identifier.
+pub type Kind = event | reading
+
 // What became of a message. Only one that's `sent` has crossed the wire.
 pub type Outcome =
   | sent
-  | evicted  // A more urgent message needed its place in a full queue.
+  | replaced  // It was a reading, and a newer one came.
+  | evicted   // A more urgent message needed its place in a full queue.
 
 // A message's result.
 pub data Receipt { ticket: Ticket, frame: Frame, outcome: Outcome }
 
-pub data Message { ticket: Ticket, frame: Frame }
+pub data Message { ticket: Ticket, frame: Frame, kind: Kind = :event }
 
 // Fills the unused part of an array.
 pub const blank = Message { ticket: Ticket(0), frame: Frame(Id.standard(0), []) }
@@ -23,6 +27,10 @@ pub fn Message.id(self) -> Id { @frame.id }
 // The order that messages go out in: the most urgent first, and then the oldest.
 pub fn Message.goes_before(self, other: Message) -> Bool {
   @id() < other.id() or (@id() == other.id() and @ticket < other.ticket)
+}
+
+pub fn Message.outdates(self, older: Message) -> Bool {
+  @id() == older.id() and @kind == :reading and older.kind == :reading
 }
 
 pub fn Message.receipt(self, outcome: Outcome) -> Receipt {

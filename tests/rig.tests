@@ -1,6 +1,6 @@
 // A small driver on a simulated bus, for the tests beside this file.
 import ../can { Controller, Frame, Id }
-import ../mailboxes { Driver, Outcome, Receipt }
+import ../mailboxes { Driver, Kind, Outcome, Receipt }
 import ../simulator { Bus }
 
 pub const capacity = 6
@@ -19,9 +19,9 @@ pub data Rig {
   receipts: List<Receipt> = [],
 }
 
-pub fn Rig.send(edit self, frames: [Frame]) {
+pub fn Rig.send(edit self, frames: [Frame], kind: Kind = :event) {
   for next in frames {
-    if @driver.send(next).dropped is some(receipt) { @receipts.push(receipt) }
+    if @driver.send(next, kind).dropped is some(receipt) { @receipts.push(receipt) }
   }
 }
 
