@@ -94,8 +94,21 @@ fn Driver.enqueue<n>(edit self, message: Message) -> Receipt? {
   @waiting.replace(last, message).receipt(:evicted)
 }
 
+// Gives up on a message, and returns its receipt if it was still waiting. If it's in a mailbox, a
+// service will report whether it was stopped in time. If it already has a result, nothing changes.
+pub fn Driver.cancel<n>(edit self, ticket: Ticket) -> Receipt? {
+  for edit slot in @slots {
+    if edit slot is some(loaded) and loaded.message.ticket == ticket {
+      loaded.drop_reason = :canceled
+    }
+  }
+
+  at = try @waiting.messages().find_where(message => message.ticket == ticket)
+  @waiting.remove(at).receipt(:canceled)
+}
+
 // Collects results from the mailboxes and refills them. Call it for each of the controller's
-// interrupts, and after giving the driver messages.
+// interrupts, and after sending or canceling messages.
 pub fn Driver.service<n>(edit self) -> Report uses Controller {
   var report = Report {}
   for mailbox in 0..mailbox_count {
@@ -114,7 +127,7 @@ fn Driver.refill<n>(edit self, edit report: Report) {
   for _ in 0..2 * mailbox_count {
     next = @waiting.first() else return
     if @mailbox_for(next.id()) is some(mailbox) {
-      @load(mailbox, next)
+      @load_first(mailbox)
     } else {
       mailbox = @least_urgent_behind(next.id()) else return
       @withdraw(mailbox)
@@ -147,10 +160,10 @@ fn Driver.least_urgent_behind<n>(self, id: Id) -> Mailbox? {
 }
 
 // Moves the first waiting message to a mailbox.
-fn Driver.load<n>(edit self, mailbox: Mailbox, first: Message) {
-  @waiting.remove(0)
-  @slots[mailbox] = Loaded { message: first }
-  Controller.load(mailbox, first.frame)
+fn Driver.load_first<n>(edit self, mailbox: Mailbox) {
+  message = @waiting.remove(0)
+  @slots[mailbox] = Loaded { message }
+  Controller.load(mailbox, message.frame)
 }
 
 // Begins to withdraw a mailbox's message, unless that has already begun.

@@ -13,6 +13,7 @@ pub type Outcome =
   | sent
   | replaced  // It was a reading, and a newer one came.
   | evicted   // A more urgent message needed its place in a full queue.
+  | canceled
 
 // A message's result.
 pub data Receipt { ticket: Ticket, frame: Frame, outcome: Outcome }

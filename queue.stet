@@ -33,11 +33,11 @@ pub fn Queue.push<n>(edit self, message: Message) {
   sift_up(edit @items[..@size], @size - 1, message)
 }
 
-pub fn Queue.remove<n>(edit self, at: Size) {
+pub fn Queue.remove<n>(edit self, at: Size) -> Message {
   require at < @size
 
   @size -= 1
-  if at < @size { _ = @replace(at, @items[@size]) }
+  if at < @size { @replace(at, @items[@size]) } else { @items[at] }
 }
 
 // Swaps the message at a position for another, and returns the one that was there.

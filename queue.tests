@@ -15,7 +15,7 @@ test "the heap agrees with a sorted list, from empty to full and back" (seed: u3
       gone = queue.messages()[at]
       plain.retain(other => other != gone)
       if rng.chance(0.6) {
-        queue.remove(at)
+        expect queue.remove(at) == gone
       } else {
         expect queue.replace(at, message) == gone
         plain.push(message)
