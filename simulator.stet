@@ -5,12 +5,18 @@ pub module
 
 import ./can { Controller, Errors, Frame, Mailbox, MailboxStatus, mailbox_count }
 
+// These numbers are from the CAN standard.
+const transmit_penalty = 8
+const highest_receive_count_after_success = 127
+const rejoining_bits = 128 * 11
+
 pub type Sender = mailbox(Mailbox) | other_node
 
 // A frame's time on the wire.
 pub data Transmission { frame: Frame, sender: Sender, start: Duration, end: Duration }
 
 type Slot = pending(Frame) | sent | withdrawn
+type Link = on | off | rejoining_at(Duration)
 
 pub type Bus {
   bit_time: Duration,
@@ -23,6 +29,14 @@ pub type Bus {
   slots: [Slot; mailbox_count] = [:withdrawn; mailbox_count],
   other_frames: List<Frame> = [],
   has_interrupt: Bool = false,
+
+  // Whether the driver has asked for the frame that's on the wire.
+  has_late_withdrawal: Bool = false,
+
+  noisy_until: Duration = 0s,
+  transmit_errors: u8 = 0,
+  receive_errors: u8 = 0,
+  link: Link = :on,
 }
 
 // The default speed is 500 kbit/s.
@@ -35,19 +49,32 @@ pub fn Bus.new(bit_time: Duration = 2us) -> Bus {
 // Has another node send a frame as soon as it can win the bus.
 pub fn Bus.send_from_other_node(edit self, frame: Frame) { @other_frames.push(frame) }
 
+// Ruins every frame that's on the wire between now and the end of this time. It also holds up a
+// controller that's rejoining.
+pub fn Bus.add_noise(edit self, time: Duration) {
+  require time > 0s
+
+  @noisy_until = max(@noisy_until, @now + time)
+  if @link is :rejoining_at(_) { @begin_rejoining() }
+}
+
 // Lets time pass until the deadline, or until the controller raises an interrupt. Returns true if
-// it stopped for an interrupt.
+// it stopped for an interrupt. There's one when a mailbox is finished and one for each error, but,
+// as in many real controllers, none when it has rejoined.
 pub fn Bus.run_until(edit self, deadline: Duration) -> Bool {
   while @now < deadline and not @has_interrupt {
     if @wire is none { @wire = @arbitration_winner() }
-    if @wire is some(transmission) and transmission.end <= deadline {
-      @finish(transmission)
-    } else {
-      @now = deadline
-    }
+    @now = min(deadline, @next_change() else deadline)
+    if @wire is some(transmission) and transmission.end == @now { @finish(transmission) }
+    if @link is :rejoining_at(time) and time <= @now { @rejoin() }
   }
 
   replace(edit @has_interrupt, false)
+}
+
+fn Bus.next_change(self) -> Duration? {
+  if @wire is some(transmission) { return transmission.end }
+  if @link is :rejoining_at(time) { time } else { none }
 }
 
 // The lowest identifier wins. Mailboxes that tie go by their numbers and not by age, as in many
@@ -56,7 +83,7 @@ fn Bus.arbitration_winner(self) -> Transmission? {
   var best: Frame? = @other_frames.min_by(frame => frame.id), sender = Sender.other_node
   for mailbox, slot in @slots {
     :pending(frame) = slot else continue
-    if best is some(rival) and rival.id <= frame.id { continue }
+    if @link != :on or (best is some(rival) and rival.id <= frame.id) { continue }
     best = frame
     sender = :mailbox(mailbox)
   }
@@ -71,9 +98,9 @@ fn bit_count(frame: Frame) -> Int {
 }
 
 fn Bus.finish(edit self, transmission: Transmission) {
-  @now = transmission.end
+  if transmission.start < @noisy_until { @ruin(transmission) } else { @deliver(transmission) }
   @wire = none
-  @deliver(transmission)
+  @has_late_withdrawal = false
 }
 
 fn Bus.deliver(edit self, transmission: Transmission) {
@@ -81,13 +108,43 @@ fn Bus.deliver(edit self, transmission: Transmission) {
   match transmission.sender {
     :mailbox(mailbox) => {
       @slots[mailbox] = :sent
+      if @transmit_errors > 0 { @transmit_errors -= 1 }
       @has_interrupt = true
     }
     :other_node => {
       at = @other_frames.find(transmission.frame) else panic("a frame is kept until it's delivered")
       @other_frames.remove(at)
+      if @receive_errors > 0 {
+        @receive_errors = min(@receive_errors - 1, highest_receive_count_after_success)
+      }
     }
   }
+}
+
+// Counts an error. The frame will be tried again, unless the driver has asked for it.
+fn Bus.ruin(edit self, transmission: Transmission) {
+  if @link != :on { return }
+  @has_interrupt = true
+  match transmission.sender {
+    :mailbox(mailbox) => {
+      if @has_late_withdrawal { @slots[mailbox] = :withdrawn }
+      match @transmit_errors.checked_add(transmit_penalty) {
+        some(count) => @transmit_errors = count
+        none => @link = :off
+      }
+    }
+    :other_node => @receive_errors = @receive_errors.saturating_add(1)
+  }
+}
+
+fn Bus.begin_rejoining(edit self) {
+  @link = :rejoining_at(max(@now, @noisy_until) + @bit_time * rejoining_bits)
+}
+
+fn Bus.rejoin(edit self) {
+  @link = :on
+  @transmit_errors = 0
+  @receive_errors = 0
 }
 
 pub Bus is Controller {
@@ -98,7 +155,9 @@ pub Bus is Controller {
 
   fn withdraw(edit self, mailbox: Mailbox) {
     if @slots[mailbox] is not :pending(_) { return }
-    if @wire?.sender != :mailbox(mailbox) {
+    if @wire?.sender == :mailbox(mailbox) {
+      @has_late_withdrawal = true
+    } else {
       @slots[mailbox] = :withdrawn
       @has_interrupt = true
     }
@@ -112,7 +171,11 @@ pub Bus is Controller {
     }
   }
 
-  fn errors(self) -> Errors { Errors {} }
+  fn errors(self) -> Errors {
+    Errors { transmit: @transmit_errors, receive: @receive_errors, is_bus_off: @link != :on }
+  }
 
-  fn restart(self) {}
+  fn restart(edit self) {
+    if @link == :off { @begin_rejoining() }
+  }
 }

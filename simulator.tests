@@ -50,3 +50,49 @@ test "a withdrawal is too late once the frame has started" {
   bus.pass(1ms)
   expect bus.status(0) == :sent and bus.frames() == [frame(1)]
 }
+
+test "a ruined frame adds eight to the counter and is sent again, which takes one off" {
+  var bus = Bus()
+  bus.add_noise(1us)
+  bus.load(0, frame(1))
+  bus.pass(1ms)
+  expect bus.frames() == [frame(1)] and bus.errors() == Errors { transmit: 7 }
+}
+
+test "another node's ruined frames count as receive errors" {
+  var bus = Bus()
+  bus.add_noise(3 * 130us)
+  bus.send_from_other_node(frame(1))
+  bus.pass(1ms)
+  expect bus.frames() == [frame(1)] and bus.errors() == Errors { receive: 2 }
+}
+
+test "a late withdrawal succeeds after all if the frame is ruined" {
+  var bus = Bus()
+  bus.load(0, frame(1))
+  bus.pass(50us)
+  bus.withdraw(0)
+  expect bus.status(0) == :pending
+
+  bus.add_noise(1us)
+  bus.pass(1ms)
+  expect bus.status(0) == :withdrawn and bus.delivered.is_empty()
+}
+
+test "the 32nd error forces the controller off, until a restart and 1408 quiet bits" {
+  var bus = Bus()
+  bus.add_noise(5ms)
+  bus.load(0, frame(1))
+  bus.pass(31 * 130us)
+  expect bus.errors() == Errors { transmit: 248 }
+
+  bus.pass(1s)
+  bus.restart()
+  bus.add_noise(1ms)
+  bus.pass(1ms + 1407 * 2us)
+  expect bus.errors().is_bus_off and bus.delivered.is_empty()
+
+  bus.restart()
+  bus.pass(2us + 130us)
+  expect bus.errors() == Errors {} and bus.frames() == [frame(1)]
+}
