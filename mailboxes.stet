@@ -6,9 +6,13 @@
 pub module
 
 import ./can { Controller, Frame, Id, Mailbox, mailbox_count }
+import ./health { Health }
 import ./message as messages { Message, blank }
 import ./queue { Queue }
 
+pub type Delay = health.Delay
+
+pub type Settings = health.Settings
 pub type Ticket = messages.Ticket
 pub type Kind = messages.Kind
 pub type Outcome = messages.Outcome
@@ -26,6 +30,9 @@ Full is Shown {
 
 // What one service found.
 pub type Report {
+  // The time by which the driver needs another service, even if there's no interrupt.
+  pub readonly wake_at: Duration?,
+
   items: [Receipt; mailbox_count] = [blank.receipt(:sent); mailbox_count],
   count: Size = 0,
 } where count <= mailbox_count
@@ -55,12 +62,13 @@ pub type Driver<n> {
 
   slots: [Loaded?; mailbox_count] = [none; mailbox_count],
   accepted_count: Int = 0,
+  health: Health,
 }
 
-pub fn Driver.new<n>() -> Driver<n> {
+pub fn Driver.new<n>(settings: Settings) -> Driver<n> {
   require n > 0
 
-  Driver { waiting: Queue.new() }
+  Driver { waiting: Queue.new(), health: Health(settings) }
 }
 
 // Queues a frame. It gets to the controller at a later service.
@@ -108,16 +116,23 @@ pub fn Driver.cancel<n>(edit self, ticket: Ticket) -> Receipt? {
 }
 
 // Collects results from the mailboxes and refills them. Call it for each of the controller's
-// interrupts, and after sending or canceling messages.
-pub fn Driver.service<n>(edit self) -> Report uses Controller {
-  var report = Report {}
+// interrupts, after sending or canceling messages, and at the last report's `wake_at`. `now` is the
+// time since any fixed moment, such as power-on, and mustn't wrap around.
+pub fn Driver.service<n>(edit self, now: Duration) -> Report uses Controller {
+  @health.update(Controller.errors(), now)
+
+  var report = Report { wake_at: @health.wake_at() }
   for mailbox in 0..mailbox_count {
-    if @slots[mailbox] is some(loaded) and loaded.drop_reason is not none { @withdraw(mailbox) }
+    if @slots[mailbox] is some(loaded) and not @may_stay(loaded) { @withdraw(mailbox) }
     @collect(mailbox, edit report)
   }
 
   @refill(edit report)
   report
+}
+
+fn Driver.may_stay<n>(self, loaded: Loaded) -> Bool {
+  loaded.drop_reason is none and @health.allows(loaded.message.id())
 }
 
 // Loads messages in order. While the next one can't be loaded, it withdraws less urgent ones, which
@@ -126,6 +141,7 @@ fn Driver.refill<n>(edit self, edit report: Report) {
   // Each mailbox needs at most one withdrawal and one load.
   for _ in 0..2 * mailbox_count {
     next = @waiting.first() else return
+    if not @health.allows(next.id()) { return }
     if @mailbox_for(next.id()) is some(mailbox) {
       @load_first(mailbox)
     } else {

@@ -1,4 +1,4 @@
-import ../can { Controller }
+import ../can { Controller, Errors }
 import ./rig { Rig, battery, brake, capacity, frame, speed, trip }
 
 fn rig_with_chatter_loaded() -> Rig {
@@ -66,7 +66,11 @@ test "a slow controller is asked for each message once, the least urgent first" 
   var rig = rig_with_chatter_loaded()
   rig.send([brake])
   for _ in 0..9 { Controller.status.answer_next(:pending) }
-  for _ in 0..2 { expect rig.driver.service().receipts().is_empty() }
+  for _ in 0..2 {
+    Controller.errors.answer_next(Errors {})
+    expect rig.driver.service(0s).receipts().is_empty()
+  }
+
   expect Controller.withdraw.calls.map(call => call.args.mailbox) == [2, 1, 0]
   expect Controller.load.calls.map(call => call.args.frame) == [speed, battery, trip]
 }
