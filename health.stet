@@ -1,12 +1,15 @@
-// Decides, from the controller's error counters, which messages may be in its mailboxes.
+// Decides, from the controller's error counters, which messages may be in its mailboxes, and when
+// to restart it after it has been forced off the wire.
 
 import ./can { Errors, Id }
 
 // CAN controllers warn of a badly disturbed bus when a counter reaches this.
 const warning_count = 96
 const counts_per_doubling = 32
+const max_restart_doublings = 4
 
 pub type Delay = Duration where it > 0s
+type RestartDoublings = Int where 0 <= it <= max_restart_doublings
 
 pub data Settings {
   // This identifier and all more urgent ones are never held back by a pause.
@@ -14,22 +17,34 @@ pub data Settings {
 
   // How long other messages pause when an error counter climbs to 96. It doubles for every 32 more.
   pause: Delay = 1ms,
+
+  // How long to stay off the wire after being forced off. It doubles, up to four times, while that
+  // keeps happening with no message sent in between.
+  restart_delay: Delay = 10ms,
+
+  // How often to look whether a restarted controller is back, since many have no interrupt for it.
+  rejoin_poll: Delay = 1ms,
 }
 
 pub type Health {
   settings: Settings,
   last_errors: Errors = Errors {},
   paused_until: Duration? = none,
+
+  // This is set for as long as the controller is off the wire.
+  restart_at: Duration? = none,
+
+  restart_doublings: RestartDoublings = 0,
 }
 
 pub fn Health.new(settings: Settings) -> Health { Health { settings } }
 
 pub fn Health.allows(self, id: Id) -> Bool {
-  @paused_until is none or id <= @settings.last_critical
+  not @last_errors.is_bus_off and (@paused_until is none or id <= @settings.last_critical)
 }
 
 // When to update again, even if the controller has nothing new to say.
-pub fn Health.wake_at(self) -> Duration? { @paused_until }
+pub fn Health.wake_at(self) -> Duration? { @restart_at else @paused_until }
 
 pub fn Health.update(edit self, errors: Errors, now: Duration) {
   if @paused_until is some(end) and end <= now { @paused_until = none }
@@ -38,6 +53,24 @@ pub fn Health.update(edit self, errors: Errors, now: Duration) {
   if errors.transmit > @last_errors.transmit { @back_off(errors.transmit, now) }
   if errors.receive > @last_errors.receive { @back_off(errors.receive, now) }
   @last_errors = errors
+
+  if not errors.is_bus_off { @restart_at = none } else if @restart_at is none { @begin_outage(now) }
+}
+
+// Returns true if it's time to restart the controller, which the caller then has to do. That's
+// repeated at each poll, in case it has rejoined and been forced off again without our seeing it.
+pub fn Health.take_restart(edit self, now: Duration) -> Bool {
+  is_due = @restart_at is some(time) and time <= now
+  if is_due { @restart_at = now + @settings.rejoin_poll }
+  is_due
+}
+
+pub fn Health.note_sent(edit self) { @restart_doublings = 0 }
+
+fn Health.begin_outage(edit self, now: Duration) {
+  @paused_until = none
+  @restart_at = now + @settings.restart_delay * (1 << @restart_doublings)
+  if @restart_doublings < max_restart_doublings { @restart_doublings += 1 }
 }
 
 fn Health.back_off(edit self, count: u8, now: Duration) {

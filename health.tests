@@ -27,3 +27,33 @@ test "a pause ends on time, and doesn't apply to critical identifiers" {
   health.update(Errors { transmit: 96 }, 6ms)
   expect health.allows(Id.standard(0x100)) and health.wake_at() is none
 }
+
+const off = Errors { transmit: 248, is_bus_off: true }
+
+test "nothing is allowed off the wire, and restarts begin after the delay" {
+  var health = Health(settings), restarts = List<Duration>()
+  for tick in 0..25 {
+    now = 500us * tick
+    health.update(off, now)
+    if health.take_restart(now) { restarts.push(now) }
+    expect not health.allows(Id.standard(0)) and health.wake_at() is some(time) and time > now
+  }
+
+  expect restarts == [10ms, 11ms, 12ms]
+  health.update(Errors {}, 13ms)
+  expect health.allows(Id.standard(0x7ff)) and health.wake_at() is none
+}
+
+fn Health.outage_delay(edit self) -> Duration? {
+  @update(off, 0s)
+  delay = @wake_at()
+  @update(Errors {}, 0s)
+  delay
+}
+
+test "repeated outages wait longer, until a message gets through" {
+  var health = Health(settings)
+  for delay in [10ms, 20ms, 40ms, 80ms, 160ms, 160ms] { expect health.outage_delay() == delay }
+  health.note_sent()
+  expect health.outage_delay() == 10ms
+}

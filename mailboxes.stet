@@ -120,6 +120,7 @@ pub fn Driver.cancel<n>(edit self, ticket: Ticket) -> Receipt? {
 // time since any fixed moment, such as power-on, and mustn't wrap around.
 pub fn Driver.service<n>(edit self, now: Duration) -> Report uses Controller {
   @health.update(Controller.errors(), now)
+  if @health.take_restart(now) { Controller.restart() }
 
   var report = Report { wake_at: @health.wake_at() }
   for mailbox in 0..mailbox_count {
@@ -196,7 +197,10 @@ fn Driver.collect<n>(edit self, mailbox: Mailbox, edit report: Report) {
   loaded = @slots[mailbox] else return
   match Controller.status(mailbox) {
     :pending => return
-    :sent => report.add(loaded.message.receipt(:sent))
+    :sent => {
+      report.add(loaded.message.receipt(:sent))
+      @health.note_sent()
+    }
     :withdrawn => match loaded.drop_reason {
       some(reason) => report.add(loaded.message.receipt(reason))
       none => @waiting.push(loaded.message)

@@ -1,4 +1,5 @@
-import ./rig { Rig, battery, brake, speed }
+import ../can { Controller }
+import ./rig { Rig, battery, brake, frame, speed }
 
 test "backing off rides out noise that would otherwise force the controller off in 5 ms" {
   var rig = Rig {}
@@ -20,4 +21,44 @@ test "the brake goes out at once in the middle of a pause" {
   rig.send([brake])
   rig.run(1ms)
   expect rig.delivered() == [brake] and rig.bus.delivered[0].start == 70ms
+}
+
+test "after being forced off, once or many times, everything goes out in order" {
+  var rig = Rig {}
+  noise = each(5ms, 2s)
+  rig.bus.add_noise(noise)
+  rig.send([speed, frame(0x010, 1), frame(0x010, 2)])
+  rig.run(noise)
+  expect rig.is_bus_off() and rig.receipts.is_empty()
+
+  for _ in 0..each(0, 6) {
+    while rig.is_bus_off() { rig.run(100us) }
+    rig.bus.add_noise(6ms)
+    rig.run(6ms)
+    expect rig.is_bus_off()
+  }
+
+  rig.send([frame(0x010, 3)])
+  rig.run(170ms)
+  expect rig.delivered() == [frame(0x010, 1), frame(0x010, 2), frame(0x010, 3), speed]
+  expect rig.receipts.map(receipt => receipt.outcome) == [:sent, :sent, :sent, :sent]
+}
+
+test "outages with a message sent in between are all short" {
+  var rig = Rig {}
+  for count in 1..=3 {
+    rig.bus.add_noise(5ms)
+    rig.send([brake])
+    rig.run(18ms)
+    expect rig.delivered().size == count
+  }
+}
+
+test "a message that the controller drops by itself is loaded again" {
+  var rig = Rig {}
+  rig.send([brake])
+  rig.service()
+  with Controller = edit rig.bus { Controller.withdraw(0) }
+  rig.run(1ms)
+  expect rig.delivered() == [brake] and rig.outcomes(brake) == [:sent]
 }
