@@ -11,7 +11,6 @@ import ./message as messages { Message, blank }
 import ./queue { Queue }
 
 pub type Delay = health.Delay
-
 pub type Settings = health.Settings
 pub type Ticket = messages.Ticket
 pub type Kind = messages.Kind

@@ -1,0 +1,177 @@
+// Random rides, in which the bus keeps moving between any two of the driver's register accesses.
+import random
+import ../can { Controller, Errors, Frame, Id, Mailbox, MailboxStatus }
+import ../mailboxes { Accepted, Driver, Kind, Outcome, Receipt, Ticket }
+import ../simulator { Bus }
+import ./model { Model }
+import ./rig { capacity, settings }
+
+const ids = [
+  Id.standard(0x000),
+  Id.standard(0x0ff),
+  Id.standard(0x100),
+  Id.extended(0x100 << 18),
+  Id.standard(0x400),
+  Id.standard(0x500),
+  Id.standard(0x7ff),
+  Id.extended(0x1fff_ffff),
+]
+
+// These let one ride differ from the next.
+data Conditions {
+  is_noisy: Bool,
+  has_slow_registers: Bool,
+  has_slow_withdrawals: Bool,
+  drops_frames_when_off: Bool,
+}
+
+// A controller that's as awkward as the port allows, and shows the model all that the driver does.
+type Awkward {
+  conditions: Conditions,
+  rng: random.Rng,
+  bus: Bus = Bus(),
+  model: Model = Model(),
+  was_asked: [Bool; 3] = [false; 3],
+  lost_races: Int = 0,
+  restarts: Int = 0,
+}
+
+fn Awkward.pass(edit self, time: Duration) {
+  deadline = @bus.now + time
+  while @bus.run_until(deadline) {}
+}
+
+fn Awkward.before_access(edit self) {
+  if @conditions.has_slow_registers and @rng.chance(0.3) { @pass(1us * @rng.below(200)) }
+  is_off = with Controller = edit @bus { Controller.errors().is_bus_off }
+  for mailbox in 0..3 {
+    if (@was_asked[mailbox] and @rng.chance(0.2))
+        or (is_off and @conditions.drops_frames_when_off) {
+      with Controller = edit @bus { Controller.withdraw(mailbox) }
+    }
+  }
+}
+
+Awkward is Controller {
+  fn load(edit self, mailbox: Mailbox, frame: Frame) {
+    @before_access()
+    @model.see_load(mailbox, frame)
+    @was_asked[mailbox] = false
+    with Controller = edit @bus { Controller.load(mailbox, frame) }
+  }
+
+  fn withdraw(edit self, mailbox: Mailbox) {
+    @before_access()
+    @model.see_withdraw(mailbox, not @conditions.is_noisy)
+    @was_asked[mailbox] = true
+    if not @conditions.has_slow_withdrawals {
+      with Controller = edit @bus { Controller.withdraw(mailbox) }
+    }
+  }
+
+  fn status(edit self, mailbox: Mailbox) -> MailboxStatus {
+    @before_access()
+    status = with Controller = edit @bus { Controller.status(mailbox) }
+    @model.see_status(mailbox, status)
+    if status == :sent and @was_asked[mailbox] { @lost_races += 1 }
+    status
+  }
+
+  fn errors(edit self) -> Errors {
+    @before_access()
+    with Controller = edit @bus { Controller.errors() }
+  }
+
+  fn restart(edit self) {
+    @before_access()
+    @restarts += 1
+    with Controller = edit @bus { Controller.restart() }
+  }
+}
+
+type Ride {
+  driver: Driver<capacity> = Driver.new(settings),
+  world: Awkward,
+  receipts: List<Receipt> = [],
+}
+
+// Each frame carries its ticket, so that the wire shows which message it was.
+fn Ride.send(edit self, id: Id, kind: Kind) {
+  frame = Frame(id, u32(@world.model.accepted_count).be_bytes())
+  accepted: Accepted? = @driver.send(frame, kind) catch _ { none }
+  expect accepted == @world.model.send(frame, kind)
+  if accepted?.dropped is some(receipt) { @receipts.push(receipt) }
+}
+
+fn Ride.cancel(edit self, ticket: Ticket) {
+  canceled = @driver.cancel(ticket)
+  expect canceled == @world.model.cancel(ticket)
+  if canceled is some(receipt) { @receipts.push(receipt) }
+}
+
+fn Ride.service(edit self) {
+  now = @world.bus.now
+  report = with Controller = edit @world { @driver.service(now) }
+  @receipts.extend(report.receipts())
+  @world.model.see_service_end(report.receipts())
+
+  // Only errors hold a message back, and then the driver asks to be woken.
+  if @world.model.loadable() is not none {
+    expect @world.conditions.is_noisy and report.wake_at is some(time) and time > now
+  }
+}
+
+fn Ride.take_step(edit self, edit rng: random.Rng) {
+  match rng.below(100) {
+    0..=34 => @send(ids[rng.below(ids.size)], Kind.all[rng.below(2)])
+    35..=39 => @cancel(Ticket(@world.model.accepted_count - rng.below(8)))
+    40..=69 => @service()
+    70..=73 => @world.bus.send_from_other_node(Frame(Id.standard(0x80 + 0x100 * rng.below(8)), []))
+    74 if @world.conditions.is_noisy => @world.bus.add_noise(1us * rng.between(1, 9000))
+    75 => @world.pass(1ms * rng.below(12))
+    else => @world.pass(1us * rng.below(200))
+  }
+}
+
+// Takes a ride, lets the driver finish, and compares its results with what crossed the wire.
+fn checked_ride(conditions: Conditions, seed: u32, step_count: Int) -> Ride {
+  var rng = random.stream(seed, 0)
+  var ride = Ride { world: Awkward { conditions, rng: random.stream(seed, 1) } }
+  for _ in 0..step_count { ride.take_step(edit rng) }
+  for _ in 0..40 {
+    ride.world.pass(50ms)
+    ride.service()
+  }
+
+  tickets = ride.receipts.map(receipt => Int(receipt.ticket))
+  expect tickets.sorted() == List.filled_by(ride.world.model.accepted_count, ticket => ticket)
+
+  // What was reported as sent crossed the wire once and in order, and nothing else did.
+  sent = ride.receipts.filter(receipt => receipt.outcome == :sent)
+  expected = sent.sorted_by(receipt => receipt.ticket).map(receipt => receipt.frame)
+  wire = ride.world.bus.delivered.map(transmission => transmission.frame)
+  for id in ids {
+    expect wire.filter(frame => frame.id == id) == expected.filter(frame => frame.id == id)
+  }
+
+  ride
+}
+
+test "the rules hold on any ride" (conditions: Conditions, seed: u32) {
+  _ = checked_ride(conditions, seed, 400)
+}
+
+test "a long ride meets lost races, outages and every outcome" {
+  conditions = Conditions {
+    is_noisy: true,
+    has_slow_registers: true,
+    has_slow_withdrawals: each(false, true),
+    drops_frames_when_off: each(false, true),
+  }
+
+  ride = checked_ride(conditions, 1, 20_000)
+  expect ride.world.lost_races >= 50 and ride.world.restarts >= 10
+  for outcome in Outcome.all {
+    expect ride.receipts.count(receipt => receipt.outcome == outcome) >= 50
+  }
+}
