@@ -4,23 +4,45 @@
 import ./message { Message, blank }
 
 pub type Queue<n> { items: [Message; n], pub readonly size: Size } where size <= n
+  claim is_ordered(@items[..@size])
 
-pub fn Queue.new<n>() -> Queue<n> { Queue { items: [blank; n], size: 0 } }
+pub fn Queue.new<n>() -> Queue<n> {
+  claim result.size == 0
+
+  Queue { items: [blank; n], size: 0 }
+}
 
 // The messages in no useful order. Other methods take and return positions in this slice.
 pub fn Queue.messages<n>(self) -> [Message] { @items[..@size] }
 
 // The message that goes before all the others. Its position is 0.
-pub fn Queue.first<n>(self) -> Message? { @messages().first() }
+pub fn Queue.first<n>(self) -> Message? {
+  claim every message in @messages() { result is some(first) and not message.goes_before(first) }
+
+  prove every at in 0..@size { not @items[at].goes_before(@items[0]) } by {
+    root_is_first(@messages(), at)
+  }
+
+  @messages().first()
+}
 
 // The position of the message that goes after all the others.
 pub fn Queue.find_last<n>(self) -> Size {
   require @size > 0
+  claim result < @size
+  claim every message in @messages() { not @items[result].goes_before(message) }
 
   // It can't be a parent, so it's in the second half.
   var last = @size / 2
   for at in last + 1..@size {
+    invariant last < @size
+      and every seen in @size / 2..at { not @items[last].goes_before(@items[seen]) }
+
     if @items[last].goes_before(@items[at]) { last = at }
+  }
+
+  prove every at in 0..@size { not @items[last].goes_before(@items[at]) } by {
+    last_leaf_is_last(@messages(), @items[last], at)
   }
 
   last
@@ -28,6 +50,8 @@ pub fn Queue.find_last<n>(self) -> Size {
 
 pub fn Queue.push<n>(edit self, message: Message) {
   require @size < n
+  claim @size == old @size + 1
+  claim is_permutation(@messages(), (old self).messages() + [message])
 
   @size += 1
   sift_up(edit @items[..@size], @size - 1, message)
@@ -35,14 +59,20 @@ pub fn Queue.push<n>(edit self, message: Message) {
 
 pub fn Queue.remove<n>(edit self, at: Size) -> Message {
   require at < @size
+  claim result == old @items[at] and @size == old @size - 1
+  claim is_permutation(@messages() + [result], (old self).messages())
 
+  spec before = @messages()
   @size -= 1
+  prove before == @messages() + [@items[@size]]
   if at < @size { @replace(at, @items[@size]) } else { @items[at] }
 }
 
 // Swaps the message at a position for another, and returns the one that was there.
 pub fn Queue.replace<n>(edit self, at: Size, message: Message) -> Message {
   require at < @size
+  claim result == old @items[at] and @size == old @size
+  claim is_permutation(@messages(), (old self).messages().with_item_at(at, message))
 
   removed = @items[at]
   if message.goes_before(removed) {
@@ -57,9 +87,17 @@ pub fn Queue.replace<n>(edit self, at: Size, message: Message) -> Message {
 // Overwrites the item at `start`, and moves parents down until the message has a place.
 fn sift_up(edit heap: [Message], start: Size, message: Message) {
   require start < heap.size
+  proved require is_ordered_around(heap, start) and fits_over_children(heap, start, message)
+  claim is_ordered(heap) and is_permutation(heap, (old heap).with_item_at(start, message))
 
   var hole = start
   while hole > 0 {
+    invariant is_ordered_around(heap, hole) and fits_over_children(heap, hole, message)
+    invariant is_permutation(
+      heap.with_item_at(hole, message),
+      (old heap).with_item_at(start, message),
+    )
+
     parent = (hole - 1) / 2
     if not message.goes_before(heap[parent]) { break }
     heap[hole] = heap[parent]
@@ -72,9 +110,17 @@ fn sift_up(edit heap: [Message], start: Size, message: Message) {
 // Overwrites the item at `start`, and moves children up until the message has a place.
 fn sift_down(edit heap: [Message], start: Size, message: Message) {
   require start < heap.size
+  proved require is_ordered_around(heap, start) and fits_under_parent(heap, start, message)
+  claim is_ordered(heap) and is_permutation(heap, (old heap).with_item_at(start, message))
 
   var hole = start
   while hole < heap.size / 2 {
+    invariant is_ordered_around(heap, hole) and fits_under_parent(heap, hole, message)
+    invariant is_permutation(
+      heap.with_item_at(hole, message),
+      (old heap).with_item_at(start, message),
+    )
+
     var child = 2 * hole + 1
     if child + 1 < heap.size and heap[child + 1].goes_before(heap[child]) { child += 1 }
     if not heap[child].goes_before(message) { break }
@@ -83,4 +129,43 @@ fn sift_down(edit heap: [Message], start: Size, message: Message) {
   }
 
   heap[hole] = message
+}
+
+// The rest of this file is for the proofs.
+
+spec fn is_ordered(heap: [Message]) -> Bool {
+  every at in 1..heap.size { not heap[at].goes_before(heap[(at - 1) / 2]) }
+}
+
+// The heap is in order if the hole is skipped, so that its children answer to its parent.
+spec fn is_ordered_around(heap: [Message], hole: Int) -> Bool {
+  0 <= hole < heap.size and every at in 1..heap.size {
+    at == hole or fits_under_parent(heap, if (at - 1) / 2 == hole { hole } else { at }, heap[at])
+  }
+}
+
+spec fn fits_under_parent(heap: [Message], at: Int, message: Message) -> Bool {
+  if 0 < at < heap.size { not message.goes_before(heap[(at - 1) / 2]) }
+}
+
+spec fn fits_over_children(heap: [Message], at: Int, message: Message) -> Bool {
+  every child in 1..heap.size {
+    if (child - 1) / 2 == at { not heap[child].goes_before(message) }
+  }
+}
+
+proof fn root_is_first(heap: [Message], at: Int) {
+  require is_ordered(heap), 0 <= at < heap.size
+  claim not heap[at].goes_before(heap[0])
+
+  if at > 0 { root_is_first(heap, (at - 1) / 2) }
+}
+
+proof fn last_leaf_is_last(heap: [Message], last: Message, at: Int) {
+  require is_ordered(heap), 0 <= at < heap.size
+  require every leaf in heap.size / 2..heap.size { not last.goes_before(heap[leaf]) }
+  decreases heap.size - at
+  claim not last.goes_before(heap[at])
+
+  if at < heap.size / 2 { last_leaf_is_last(heap, last, 2 * at + 1) }
 }
