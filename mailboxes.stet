@@ -5,6 +5,8 @@
 
 pub module
 
+must only panic explicitly
+
 import ./can { Controller, Frame, Id, Mailbox, mailbox_count }
 import ./health { Health }
 import ./message as messages { Message, blank }
@@ -63,6 +65,7 @@ pub type Driver<n> {
   accepted_count: Int = 0,
   health: Health,
 }
+  claim @waiting.size + @loaded_count() <= n + mailbox_count
 
 pub fn Driver.new<n>(settings: Settings) -> Driver<n> {
   require n > 0
@@ -118,11 +121,28 @@ pub fn Driver.cancel<n>(edit self, ticket: Ticket) -> Receipt? {
 // interrupts, after sending or canceling messages, and at the last report's `wake_at`. `now` is the
 // time since any fixed moment, such as power-on, and mustn't wrap around.
 pub fn Driver.service<n>(edit self, now: Duration) -> Report uses Controller {
+  // No message is left in the way of a more urgent one, unless its withdrawal has begun.
+  claim every mailbox in 0..mailbox_count { not @is_in_the_way(mailbox) }
+
+  // Nor is one left that's outdated, canceled or held back by errors.
+  claim every mailbox in 0..mailbox_count { not @overstays(mailbox) }
+
+  // A withdrawal counts as begun only if the controller was told.
+  claim every mailbox in 0..mailbox_count { @was_told(mailbox, old self) }
+
+  // With chatter in every mailbox, a withdrawal begins, unless one turns out to have finished.
+  claim if (old self).in_the_way_count() == mailbox_count { has_made_way() }
+
   @health.update(Controller.errors(), now)
   if @health.take_restart(now) { Controller.restart() }
 
   var report = Report { wake_at: @health.wake_at() }
   for mailbox in 0..mailbox_count {
+    invariant report.count + @loaded_count() <= mailbox_count
+    invariant every done in 0..mailbox { not @overstays(done) }
+    invariant every other in 0..mailbox_count { @was_told(other, old self) }
+    invariant has_made_way() or (@slots == old @slots and @waiting == old @waiting)
+
     if @slots[mailbox] is some(loaded) and not @may_stay(loaded) { @withdraw(mailbox) }
     @collect(mailbox, edit report)
   }
@@ -138,8 +158,24 @@ fn Driver.may_stay<n>(self, loaded: Loaded) -> Bool {
 // Loads messages in order. While the next one can't be loaded, it withdraws less urgent ones, which
 // would otherwise go out ahead of it.
 fn Driver.refill<n>(edit self, edit report: Report) {
+  proved require report.count + @loaded_count() <= mailbox_count
+  proved require every mailbox in 0..mailbox_count { not @overstays(mailbox) }
+  claim every mailbox in 0..mailbox_count { not @overstays(mailbox) }
+  claim every mailbox in 0..mailbox_count { @was_told(mailbox, old self) }
+  claim if (old self).in_the_way_count() == mailbox_count { Controller.withdraw called }
+  claim every mailbox in 0..mailbox_count { not @is_in_the_way(mailbox) }
+
   // Each mailbox needs at most one withdrawal and one load.
-  for _ in 0..2 * mailbox_count {
+  for move in 0..2 * mailbox_count {
+    invariant every mailbox in 0..mailbox_count { not @overstays(mailbox) }
+    invariant every mailbox in 0..mailbox_count { @was_told(mailbox, old self) }
+    invariant if (old self).in_the_way_count() == mailbox_count {
+      @in_the_way_count() == mailbox_count or Controller.withdraw called
+    }
+
+    invariant move + @moves_left() <= 2 * mailbox_count
+    invariant report.count + @in_the_way_count() <= mailbox_count
+
     next = @waiting.first() else return
     if not @health.allows(next.id()) { return }
     if @mailbox_for(next.id()) is some(mailbox) {
@@ -157,6 +193,8 @@ fn Driver.refill<n>(edit self, edit report: Report) {
 // Returns a free mailbox, if a message with this identifier may be loaded now. Controllers break
 // ties in their own ways, so the mailboxes never hold two messages with one identifier.
 fn Driver.mailbox_for<n>(self, id: Id) -> Mailbox? {
+  claim if result is some(mailbox) { @slots[mailbox] is none }
+
   if @slots.any(slot => slot is some(loaded) and loaded.message.id() == id) { return none }
   try @slots.find_where(slot => slot is none)
 }
@@ -164,6 +202,11 @@ fn Driver.mailbox_for<n>(self, id: Id) -> Mailbox? {
 // Returns the mailbox with the least urgent message, of those that are less urgent than id and
 // aren't being withdrawn yet.
 fn Driver.least_urgent_behind<n>(self, id: Id) -> Mailbox? {
+  claim match result {
+    some(mailbox) => is_behind(@slots[mailbox], id)
+    none => every slot in @slots { not is_behind(slot, id) }
+  }
+
   var found: Mailbox? = none, highest = id
   for mailbox, slot in @slots {
     if slot is some(loaded) and not loaded.is_withdrawing and loaded.message.id() > highest {
@@ -177,6 +220,8 @@ fn Driver.least_urgent_behind<n>(self, id: Id) -> Mailbox? {
 
 // Moves the first waiting message to a mailbox.
 fn Driver.load_first<n>(edit self, mailbox: Mailbox) {
+  proved require @waiting.size > 0 and @slots[mailbox] is none
+
   message = @waiting.remove(0)
   @slots[mailbox] = Loaded { message }
   Controller.load(mailbox, message.frame)
@@ -193,6 +238,8 @@ fn Driver.withdraw<n>(edit self, mailbox: Mailbox) {
 // Frees a mailbox if the controller has finished with it. A withdrawal may have come too late, so
 // only the controller's word says whether a message left.
 fn Driver.collect<n>(edit self, mailbox: Mailbox, edit report: Report) {
+  proved require @slots[mailbox] is none or report.count < mailbox_count
+
   loaded = @slots[mailbox] else return
   match Controller.status(mailbox) {
     :pending => return
@@ -207,4 +254,49 @@ fn Driver.collect<n>(edit self, mailbox: Mailbox, edit report: Report) {
   }
 
   @slots[mailbox] = none
+}
+
+spec fn is_behind(slot: Loaded?, id: Id) -> Bool {
+  slot is some(loaded) and not loaded.is_withdrawing and id < loaded.message.id()
+}
+
+spec fn Driver.is_in_the_way<n>(self, mailbox: Mailbox) -> Bool {
+  @slots[mailbox] is some(loaded)
+    and not loaded.is_withdrawing
+    and @waiting.has_ahead_of(loaded.message.id())
+}
+
+spec fn Driver.loaded_count<n>(self) -> Int {
+  Int(@slots[0] is not none) + Int(@slots[1] is not none) + Int(@slots[2] is not none)
+}
+
+spec fn Driver.in_the_way_count<n>(self) -> Int {
+  Int(@is_in_the_way(0)) + Int(@is_in_the_way(1)) + Int(@is_in_the_way(2))
+}
+
+spec fn Driver.moves_left<n>(self) -> Int {
+  2 * @in_the_way_count() + mailbox_count - @loaded_count()
+}
+
+spec fn Driver.overstays<n>(self, mailbox: Mailbox) -> Bool {
+  @slots[mailbox] is some(loaded)
+    and not loaded.is_withdrawing
+    and (loaded.drop_reason is not none or not @health.allows(loaded.message.id()))
+}
+
+spec fn Driver.is_withdrawing<n>(self, mailbox: Mailbox) -> Bool {
+  @slots[mailbox] is some(loaded) and loaded.is_withdrawing
+}
+
+spec fn Driver.was_told<n>(self, mailbox: Mailbox, before: Driver<n>) -> Bool {
+  if @is_withdrawing(mailbox) {
+    (before.is_withdrawing(mailbox) and @slots[mailbox] == before.slots[mailbox])
+      or Controller.withdraw(mailbox) called
+  }
+}
+
+spec fn has_made_way() -> Bool {
+  Controller.withdraw called
+    or Controller.status returned :sent
+    or Controller.status returned :withdrawn
 }

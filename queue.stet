@@ -1,6 +1,7 @@
 // The messages that are waiting for a mailbox, as a binary heap. It's kept in an array because the
 // standard Heap may allocate, and can't remove an item from its middle.
 
+import ./can { Id }
 import ./message { Message, blank }
 
 pub type Queue<n> { items: [Message; n], pub readonly size: Size } where size <= n
@@ -52,6 +53,9 @@ pub fn Queue.push<n>(edit self, message: Message) {
   require @size < n
   claim @size == old @size + 1
   claim is_permutation(@messages(), (old self).messages() + [message])
+  claim every id: Id {
+    @has_ahead_of(id) == ((old self).has_ahead_of(id) or message.id() < id)
+  }
 
   @size += 1
   sift_up(edit @items[..@size], @size - 1, message)
@@ -61,6 +65,9 @@ pub fn Queue.remove<n>(edit self, at: Size) -> Message {
   require at < @size
   claim result == old @items[at] and @size == old @size - 1
   claim is_permutation(@messages() + [result], (old self).messages())
+  claim every id: Id {
+    (old self).has_ahead_of(id) == (@has_ahead_of(id) or result.id() < id)
+  }
 
   spec before = @messages()
   @size -= 1
@@ -132,6 +139,10 @@ fn sift_down(edit heap: [Message], start: Size, message: Message) {
 }
 
 // The rest of this file is for the proofs.
+
+pub spec fn Queue.has_ahead_of<n>(self, id: Id) -> Bool {
+  any message in @messages() { message.id() < id }
+}
 
 spec fn is_ordered(heap: [Message]) -> Bool {
   every at in 1..heap.size { not heap[at].goes_before(heap[(at - 1) / 2]) }
