@@ -42,6 +42,9 @@ pub fn Report.receipts(self) -> [Receipt] { @items[..@count] }
 
 fn Report.add(edit self, receipt: Receipt) {
   require @count < mailbox_count
+  claim every ticket: Ticket {
+    @copies(ticket) == (old self).copies(ticket) + Int(receipt.ticket == ticket)
+  }
 
   @items[@count] = receipt
   @count += 1
@@ -67,6 +70,9 @@ pub type Driver<n> {
 }
   claim @waiting.size + @loaded_count() <= n + mailbox_count
 
+  // No message is held twice, and no ticket is used twice.
+  claim every ticket: Ticket { @copies(ticket) <= Int(Int(ticket) < @accepted_count) }
+
 pub fn Driver.new<n>(settings: Settings) -> Driver<n> {
   require n > 0
 
@@ -75,8 +81,39 @@ pub fn Driver.new<n>(settings: Settings) -> Driver<n> {
 
 // Queues a frame. It gets to the controller at a later service.
 pub fn Driver.send<n>(edit self, frame: Frame, kind: Kind = :event) -> Accepted fails Full {
+  // Less urgent messages never keep one out, or push one out.
+  claim if fails {
+    self == old self
+      and @waiting.size >= n
+      and every other in @waiting.messages() { other.id() <= frame.id }
+  }
+
+  claim if succeeds and result.dropped is some(receipt) {
+    match receipt.outcome {
+      :evicted => old @waiting.size >= n and frame.id < receipt.frame.id
+      :replaced => kind == :reading and frame.id == receipt.frame.id
+      :sent | :canceled => false
+    }
+  }
+
+  claim if succeeds {
+    Int(result.ticket) == old @accepted_count and @accepted_count == old @accepted_count + 1
+  }
+
+  claim if succeeds {
+    every ticket: Ticket {
+      @copies(ticket) + Int(result.dropped?.ticket == ticket)
+        == (old self).copies(ticket) + Int(result.ticket == ticket)
+    }
+  }
+
   message = Message { ticket: Ticket(@accepted_count), frame, kind }
-  dropped = @enqueue(message)
+  var dropped: Receipt? = none
+  match @displaced_by(message) {
+    some((at, reason)) => dropped = @waiting.replace(at, message).receipt(reason)
+    none => @waiting.push(message)
+  }
+
   @accepted_count += 1
   for edit slot in @slots {
     if edit slot is some(loaded) and message.outdates(loaded.message) {
@@ -87,26 +124,27 @@ pub fn Driver.send<n>(edit self, frame: Frame, kind: Kind = :event) -> Accepted 
   Accepted { ticket: message.ticket, dropped }
 }
 
-// Adds a new message to the queue. If it takes another's place, this returns that one's receipt.
-fn Driver.enqueue<n>(edit self, message: Message) -> Receipt? {
+// Returns the position of the waiting message that has to give up its place to a new one, if any
+// does, and the reason.
+fn Driver.displaced_by<n>(self, message: Message) -> (Size, Outcome)? {
   if message.kind == :reading
       and @waiting.messages().find_where(older => message.outdates(older)) is some(at) {
-    return @waiting.replace(at, message).receipt(:replaced)
+    return (at, :replaced)
   }
 
-  if @waiting.size < n {
-    @waiting.push(message)
-    return none
-  }
-
+  if @waiting.size < n { return none }
   last = @waiting.find_last()
   if @waiting.messages()[last].id() <= message.id() { fail Full {} }
-  @waiting.replace(last, message).receipt(:evicted)
+  (last, :evicted)
 }
 
 // Gives up on a message, and returns its receipt if it was still waiting. If it's in a mailbox, a
 // service will report whether it was stopped in time. If it already has a result, nothing changes.
 pub fn Driver.cancel<n>(edit self, ticket: Ticket) -> Receipt? {
+  claim every other: Ticket {
+    @copies(other) + Int(result?.ticket == other) == (old self).copies(other)
+  }
+
   for edit slot in @slots {
     if edit slot is some(loaded) and loaded.message.ticket == ticket {
       loaded.drop_reason = :canceled
@@ -133,22 +171,41 @@ pub fn Driver.service<n>(edit self, now: Duration) -> Report uses Controller {
   // With chatter in every mailbox, a withdrawal begins, unless one turns out to have finished.
   claim if (old self).in_the_way_count() == mailbox_count { has_made_way() }
 
+  // Each message either gets one receipt or is still held.
+  claim every ticket: Ticket {
+    @copies(ticket) + result.copies(ticket) == (old self).copies(ticket)
+  }
+
   @health.update(Controller.errors(), now)
   if @health.take_restart(now) { Controller.restart() }
 
   var report = Report { wake_at: @health.wake_at() }
+  @clear_out(edit report)
+  @refill(edit report)
+  report
+}
+
+// Frees the mailboxes that have finished, and withdraws the messages that mayn't stay.
+fn Driver.clear_out<n>(edit self, edit report: Report) {
+  proved require report.count == 0
+  claim report.count + @loaded_count() <= mailbox_count
+  claim every mailbox in 0..mailbox_count {
+    not @overstays(mailbox) and @was_told(mailbox, old self)
+  }
+
+  claim has_made_way() or self == old self
+  claim is_balanced(self, report, old self, old report)
+
   for mailbox in 0..mailbox_count {
-    invariant report.count + @loaded_count() <= mailbox_count
+    invariant report.count <= mailbox and report.count + @loaded_count() <= mailbox_count
     invariant every done in 0..mailbox { not @overstays(done) }
     invariant every other in 0..mailbox_count { @was_told(other, old self) }
-    invariant has_made_way() or (@slots == old @slots and @waiting == old @waiting)
+    invariant has_made_way() or self == old self
+    invariant is_balanced(self, report, old self, old report)
 
     if @slots[mailbox] is some(loaded) and not @may_stay(loaded) { @withdraw(mailbox) }
     @collect(mailbox, edit report)
   }
-
-  @refill(edit report)
-  report
 }
 
 fn Driver.may_stay<n>(self, loaded: Loaded) -> Bool {
@@ -163,6 +220,7 @@ fn Driver.refill<n>(edit self, edit report: Report) {
   claim every mailbox in 0..mailbox_count { not @overstays(mailbox) }
   claim every mailbox in 0..mailbox_count { @was_told(mailbox, old self) }
   claim if (old self).in_the_way_count() == mailbox_count { Controller.withdraw called }
+  claim is_balanced(self, report, old self, old report)
   claim every mailbox in 0..mailbox_count { not @is_in_the_way(mailbox) }
 
   // Each mailbox needs at most one withdrawal and one load.
@@ -173,6 +231,7 @@ fn Driver.refill<n>(edit self, edit report: Report) {
       @in_the_way_count() == mailbox_count or Controller.withdraw called
     }
 
+    invariant is_balanced(self, report, old self, old report)
     invariant move + @moves_left() <= 2 * mailbox_count
     invariant report.count + @in_the_way_count() <= mailbox_count
 
@@ -221,6 +280,7 @@ fn Driver.least_urgent_behind<n>(self, id: Id) -> Mailbox? {
 // Moves the first waiting message to a mailbox.
 fn Driver.load_first<n>(edit self, mailbox: Mailbox) {
   proved require @waiting.size > 0 and @slots[mailbox] is none
+  claim every ticket: Ticket { @copies(ticket) == (old self).copies(ticket) }
 
   message = @waiting.remove(0)
   @slots[mailbox] = Loaded { message }
@@ -229,6 +289,8 @@ fn Driver.load_first<n>(edit self, mailbox: Mailbox) {
 
 // Begins to withdraw a mailbox's message, unless that has already begun.
 fn Driver.withdraw<n>(edit self, mailbox: Mailbox) {
+  claim every ticket: Ticket { @copies(ticket) == (old self).copies(ticket) }
+
   if edit @slots[mailbox] is some(loaded) and not loaded.is_withdrawing {
     loaded.is_withdrawing = true
     Controller.withdraw(mailbox)
@@ -239,6 +301,8 @@ fn Driver.withdraw<n>(edit self, mailbox: Mailbox) {
 // only the controller's word says whether a message left.
 fn Driver.collect<n>(edit self, mailbox: Mailbox, edit report: Report) {
   proved require @slots[mailbox] is none or report.count < mailbox_count
+  claim report.count + @loaded_count() <= old report.count + (old self).loaded_count()
+  claim is_balanced(self, report, old self, old report)
 
   loaded = @slots[mailbox] else return
   match Controller.status(mailbox) {
@@ -299,4 +363,32 @@ spec fn has_made_way() -> Bool {
   Controller.withdraw called
     or Controller.status returned :sent
     or Controller.status returned :withdrawn
+}
+
+// How many messages with this ticket are waiting or in a mailbox.
+pub spec fn Driver.copies<n>(self, ticket: Ticket) -> Int {
+  opaque
+
+  @waiting.copies(ticket)
+    + Int(@slots[0]?.message.ticket == ticket)
+    + Int(@slots[1]?.message.ticket == ticket)
+    + Int(@slots[2]?.message.ticket == ticket)
+}
+
+pub spec fn Report.copies(self, ticket: Ticket) -> Int {
+  opaque
+
+  @receipts().count(receipt => receipt.ticket == ticket)
+}
+
+spec fn is_balanced<n>(
+  driver: Driver<n>,
+  report: Report,
+  old_driver: Driver<n>,
+  old_report: Report,
+) -> Bool {
+  every ticket: Ticket {
+    driver.copies(ticket) + report.copies(ticket)
+      == old_driver.copies(ticket) + old_report.copies(ticket)
+  }
 }

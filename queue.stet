@@ -2,7 +2,7 @@
 // standard Heap may allocate, and can't remove an item from its middle.
 
 import ./can { Id }
-import ./message { Message, blank }
+import ./message { Message, Ticket, blank }
 
 pub type Queue<n> { items: [Message; n], pub readonly size: Size } where size <= n
   claim is_ordered(@items[..@size])
@@ -53,6 +53,10 @@ pub fn Queue.push<n>(edit self, message: Message) {
   require @size < n
   claim @size == old @size + 1
   claim is_permutation(@messages(), (old self).messages() + [message])
+  claim every ticket: Ticket {
+    @copies(ticket) == (old self).copies(ticket) + Int(message.ticket == ticket)
+  }
+
   claim every id: Id {
     @has_ahead_of(id) == ((old self).has_ahead_of(id) or message.id() < id)
   }
@@ -65,6 +69,10 @@ pub fn Queue.remove<n>(edit self, at: Size) -> Message {
   require at < @size
   claim result == old @items[at] and @size == old @size - 1
   claim is_permutation(@messages() + [result], (old self).messages())
+  claim every ticket: Ticket {
+    @copies(ticket) == (old self).copies(ticket) - Int(result.ticket == ticket)
+  }
+
   claim every id: Id {
     (old self).has_ahead_of(id) == (@has_ahead_of(id) or result.id() < id)
   }
@@ -80,6 +88,10 @@ pub fn Queue.replace<n>(edit self, at: Size, message: Message) -> Message {
   require at < @size
   claim result == old @items[at] and @size == old @size
   claim is_permutation(@messages(), (old self).messages().with_item_at(at, message))
+  claim every ticket: Ticket {
+    @copies(ticket) + Int(result.ticket == ticket)
+      == (old self).copies(ticket) + Int(message.ticket == ticket)
+  }
 
   removed = @items[at]
   if message.goes_before(removed) {
@@ -139,6 +151,12 @@ fn sift_down(edit heap: [Message], start: Size, message: Message) {
 }
 
 // The rest of this file is for the proofs.
+
+pub spec fn Queue.copies<n>(self, ticket: Ticket) -> Int {
+  opaque
+
+  @messages().count(message => message.ticket == ticket)
+}
 
 pub spec fn Queue.has_ahead_of<n>(self, id: Id) -> Bool {
   any message in @messages() { message.id() < id }
