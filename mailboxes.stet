@@ -171,6 +171,10 @@ pub fn Driver.service<n>(edit self, now: Duration) -> Report uses Controller {
   // With chatter in every mailbox, a withdrawal begins, unless one turns out to have finished.
   claim if (old self).in_the_way_count() == mailbox_count { has_made_way() }
 
+  // A message leaves its mailbox only on the controller's word. One that was sent gets its receipt,
+  // even in the middle of a withdrawal, and so by the next claim it's no longer held.
+  claim every mailbox in 0..mailbox_count { @heeds_status(mailbox, old self, result) }
+
   // Each message either gets one receipt or is still held.
   claim every ticket: Ticket {
     @copies(ticket) + result.copies(ticket) == (old self).copies(ticket)
@@ -193,6 +197,8 @@ fn Driver.clear_out<n>(edit self, edit report: Report) {
     not @overstays(mailbox) and @was_told(mailbox, old self)
   }
 
+  claim every mailbox in 0..mailbox_count { @heeds_status(mailbox, old self, report) }
+  claim every mailbox in 0..mailbox_count { @slots[mailbox] is none or not has_finished(mailbox) }
   claim has_made_way() or self == old self
   claim is_balanced(self, report, old self, old report)
 
@@ -200,6 +206,9 @@ fn Driver.clear_out<n>(edit self, edit report: Report) {
     invariant report.count <= mailbox and report.count + @loaded_count() <= mailbox_count
     invariant every done in 0..mailbox { not @overstays(done) }
     invariant every other in 0..mailbox_count { @was_told(other, old self) }
+    invariant every other in 0..mailbox_count { @heeds_status(other, old self, report) }
+    invariant every other in 0..mailbox_count { @slots[other] is none or not has_finished(other) }
+    invariant every later in mailbox..mailbox_count { @slots[later] == old @slots[later] }
     invariant has_made_way() or self == old self
     invariant is_balanced(self, report, old self, old report)
 
@@ -220,6 +229,12 @@ fn Driver.refill<n>(edit self, edit report: Report) {
   claim every mailbox in 0..mailbox_count { not @overstays(mailbox) }
   claim every mailbox in 0..mailbox_count { @was_told(mailbox, old self) }
   claim if (old self).in_the_way_count() == mailbox_count { Controller.withdraw called }
+  claim every mailbox in 0..mailbox_count { @heeds_status(mailbox, old self, report) }
+  claim every mailbox in 0..mailbox_count {
+    old @slots[mailbox] is not none or not has_finished(mailbox)
+  }
+
+  claim every receipt in (old report).receipts() { report.receipts().has(receipt) }
   claim is_balanced(self, report, old self, old report)
   claim every mailbox in 0..mailbox_count { not @is_in_the_way(mailbox) }
 
@@ -232,6 +247,18 @@ fn Driver.refill<n>(edit self, edit report: Report) {
     }
 
     invariant is_balanced(self, report, old self, old report)
+    invariant every mailbox in 0..mailbox_count { @heeds_status(mailbox, old self, report) }
+    invariant every mailbox in 0..mailbox_count {
+      old @slots[mailbox] is not none or not has_finished(mailbox)
+    }
+
+    invariant every mailbox in 0..mailbox_count {
+      if @is_in_the_way(mailbox) {
+        @slots[mailbox] == old @slots[mailbox] and not has_finished(mailbox)
+      }
+    }
+
+    invariant every receipt in (old report).receipts() { report.receipts().has(receipt) }
     invariant move + @moves_left() <= 2 * mailbox_count
     invariant report.count + @in_the_way_count() <= mailbox_count
 
@@ -390,5 +417,17 @@ spec fn is_balanced<n>(
   every ticket: Ticket {
     driver.copies(ticket) + report.copies(ticket)
       == old_driver.copies(ticket) + old_report.copies(ticket)
+  }
+}
+
+spec fn has_finished(mailbox: Mailbox) -> Bool {
+  Controller.status(mailbox) returned :sent or Controller.status(mailbox) returned :withdrawn
+}
+
+spec fn Driver.heeds_status<n>(self, mailbox: Mailbox, before: Driver<n>, report: Report) -> Bool {
+  if before.slots[mailbox] is some(loaded) {
+    (not Controller.status(mailbox) returned :sent
+        or report.receipts().has(loaded.message.receipt(:sent)))
+      and (has_finished(mailbox) or @slots[mailbox]?.message == loaded.message)
   }
 }
