@@ -96,6 +96,11 @@ pub fn Driver.send<n>(edit self, frame: Frame, kind: Kind = :event) -> Accepted 
     }
   }
 
+  // It's queued under the next ticket, and nothing else is lost but what's reported as dropped.
+  claim if succeeds {
+    @waiting.messages().has(Message { ticket: result.ticket, frame, kind })
+  }
+
   claim if succeeds {
     Int(result.ticket) == old @accepted_count and @accepted_count == old @accepted_count + 1
   }
@@ -179,6 +184,9 @@ pub fn Driver.service<n>(edit self, now: Duration) -> Report uses Controller {
   claim every ticket: Ticket {
     @copies(ticket) + result.copies(ticket) == (old self).copies(ticket)
   }
+
+  // So the order that `load_first` claims holds for every frame.
+  claim never uses Controller.load except [Driver.load_first]
 
   @health.update(Controller.errors(), now)
   if @health.take_restart(now) { Controller.restart() }
@@ -279,7 +287,7 @@ fn Driver.refill<n>(edit self, edit report: Report) {
 // Returns a free mailbox, if a message with this identifier may be loaded now. Controllers break
 // ties in their own ways, so the mailboxes never hold two messages with one identifier.
 fn Driver.mailbox_for<n>(self, id: Id) -> Mailbox? {
-  claim if result is some(mailbox) { @slots[mailbox] is none }
+  claim if result is some(mailbox) { @slots[mailbox] is none and not @has_loaded(id) }
 
   if @slots.any(slot => slot is some(loaded) and loaded.message.id() == id) { return none }
   try @slots.find_where(slot => slot is none)
@@ -306,7 +314,14 @@ fn Driver.least_urgent_behind<n>(self, id: Id) -> Mailbox? {
 
 // Moves the first waiting message to a mailbox.
 fn Driver.load_first<n>(edit self, mailbox: Mailbox) {
-  proved require @waiting.size > 0 and @slots[mailbox] is none
+  proved require @slots[mailbox] is none
+  proved require @waiting.size > 0 and not @has_loaded(@waiting.messages()[0].id())
+
+  // The controller only gets the oldest message with an identifier, once the one before is gone.
+  claim before Controller.load(target, frame) {
+    old @slots[target] is none and (old self).is_next_of_its_id(frame)
+  }
+
   claim every ticket: Ticket { @copies(ticket) == (old self).copies(ticket) }
 
   message = @waiting.remove(0)
@@ -430,4 +445,17 @@ spec fn Driver.heeds_status<n>(self, mailbox: Mailbox, before: Driver<n>, report
         or report.receipts().has(loaded.message.receipt(:sent)))
       and (has_finished(mailbox) or @slots[mailbox]?.message == loaded.message)
   }
+}
+
+spec fn Driver.has_loaded<n>(self, id: Id) -> Bool {
+  any slot in @slots { slot is some(loaded) and loaded.message.id() == id }
+}
+
+spec fn Driver.is_next_of_its_id<n>(self, frame: Frame) -> Bool {
+  not @has_loaded(frame.id)
+    and @waiting.messages().first() is some(next)
+    and next.frame == frame
+    and every other in @waiting.messages() {
+      if other.frame.id == frame.id { next.ticket <= other.ticket }
+    }
 }
