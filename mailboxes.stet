@@ -7,10 +7,11 @@ pub module
 
 must only panic explicitly
 
+import cost
 import ./can { Controller, Frame, Id, Mailbox, mailbox_count }
 import ./health { Health }
 import ./message as messages { Message, blank }
-import ./queue { Queue }
+import ./queue { Queue, level_count }
 
 pub type Delay = health.Delay
 pub type Settings = health.Settings
@@ -188,6 +189,10 @@ pub fn Driver.service<n>(edit self, now: Duration) -> Report uses Controller {
   // So the order that `load_first` claims holds for every frame.
   claim never uses Controller.load except [Driver.load_first]
 
+  // The ceiling on an interrupt's work.
+  claim controller_calls() <= 20
+  claim cost.steps() <= 10 * steps_per_move(n)
+
   @health.update(Controller.errors(), now)
   if @health.take_restart(now) { Controller.restart() }
 
@@ -208,6 +213,8 @@ fn Driver.clear_out<n>(edit self, edit report: Report) {
   claim every mailbox in 0..mailbox_count { @heeds_status(mailbox, old self, report) }
   claim every mailbox in 0..mailbox_count { @slots[mailbox] is none or not has_finished(mailbox) }
   claim has_made_way() or self == old self
+  claim controller_calls() <= 6
+  claim cost.steps() <= 3 * steps_per_move(n)
   claim is_balanced(self, report, old self, old report)
 
   for mailbox in 0..mailbox_count {
@@ -217,6 +224,8 @@ fn Driver.clear_out<n>(edit self, edit report: Report) {
     invariant every other in 0..mailbox_count { @heeds_status(other, old self, report) }
     invariant every other in 0..mailbox_count { @slots[other] is none or not has_finished(other) }
     invariant every later in mailbox..mailbox_count { @slots[later] == old @slots[later] }
+    invariant controller_calls() <= 2 * mailbox
+    invariant cost.steps() <= mailbox * steps_per_move(n)
     invariant has_made_way() or self == old self
     invariant is_balanced(self, report, old self, old report)
 
@@ -237,6 +246,8 @@ fn Driver.refill<n>(edit self, edit report: Report) {
   claim every mailbox in 0..mailbox_count { not @overstays(mailbox) }
   claim every mailbox in 0..mailbox_count { @was_told(mailbox, old self) }
   claim if (old self).in_the_way_count() == mailbox_count { Controller.withdraw called }
+  claim controller_calls() <= 12
+  claim cost.steps() <= 6 * steps_per_move(n)
   claim every mailbox in 0..mailbox_count { @heeds_status(mailbox, old self, report) }
   claim every mailbox in 0..mailbox_count {
     old @slots[mailbox] is not none or not has_finished(mailbox)
@@ -267,6 +278,8 @@ fn Driver.refill<n>(edit self, edit report: Report) {
     }
 
     invariant every receipt in (old report).receipts() { report.receipts().has(receipt) }
+    invariant controller_calls() <= 2 * move
+    invariant cost.steps() <= move * steps_per_move(n)
     invariant move + @moves_left() <= 2 * mailbox_count
     invariant report.count + @in_the_way_count() <= mailbox_count
 
@@ -459,3 +472,14 @@ spec fn Driver.is_next_of_its_id<n>(self, frame: Frame) -> Bool {
       if other.frame.id == frame.id { next.ticket <= other.ticket }
     }
 }
+
+spec fn controller_calls() -> Int {
+  Controller.load.calls.size
+    + Controller.withdraw.calls.size
+    + Controller.status.calls.size
+    + Controller.errors.calls.size
+    + Controller.restart.calls.size
+}
+
+// Enough to choose a mailbox, and move one message into or out of the heap.
+spec fn steps_per_move(capacity: Int) -> Int { 12 + level_count(capacity + mailbox_count) }

@@ -1,6 +1,7 @@
 // The messages that are waiting for a mailbox, as a binary heap. It's kept in an array because the
 // standard Heap may allocate, and can't remove an item from its middle.
 
+import cost
 import ./can { Id }
 import ./message { Message, Ticket, blank }
 
@@ -53,6 +54,7 @@ pub fn Queue.push<n>(edit self, message: Message) {
   require @size < n
   claim @size == old @size + 1
   claim is_permutation(@messages(), (old self).messages() + [message])
+  claim cost.steps() <= level_count(n)
   claim every ticket: Ticket {
     @copies(ticket) == (old self).copies(ticket) + Int(message.ticket == ticket)
   }
@@ -69,6 +71,7 @@ pub fn Queue.remove<n>(edit self, at: Size) -> Message {
   require at < @size
   claim result == old @items[at] and @size == old @size - 1
   claim is_permutation(@messages() + [result], (old self).messages())
+  claim cost.steps() <= level_count(n)
   claim every ticket: Ticket {
     @copies(ticket) == (old self).copies(ticket) - Int(result.ticket == ticket)
   }
@@ -108,9 +111,11 @@ fn sift_up(edit heap: [Message], start: Size, message: Message) {
   require start < heap.size
   proved require is_ordered_around(heap, start) and fits_over_children(heap, start, message)
   claim is_ordered(heap) and is_permutation(heap, (old heap).with_item_at(start, message))
+  claim cost.steps() <= level_count(heap.size)
 
   var hole = start
   while hole > 0 {
+    invariant cost.steps() + level_count(hole + 1) <= level_count(heap.size)
     invariant is_ordered_around(heap, hole) and fits_over_children(heap, hole, message)
     invariant is_permutation(
       heap.with_item_at(hole, message),
@@ -131,9 +136,11 @@ fn sift_down(edit heap: [Message], start: Size, message: Message) {
   require start < heap.size
   proved require is_ordered_around(heap, start) and fits_under_parent(heap, start, message)
   claim is_ordered(heap) and is_permutation(heap, (old heap).with_item_at(start, message))
+  claim cost.steps() <= level_count(heap.size)
 
   var hole = start
   while hole < heap.size / 2 {
+    invariant cost.steps() < level_count(hole + 1)
     invariant is_ordered_around(heap, hole) and fits_under_parent(heap, hole, message)
     invariant is_permutation(
       heap.with_item_at(hole, message),
@@ -151,6 +158,11 @@ fn sift_down(edit heap: [Message], start: Size, message: Message) {
 }
 
 // The rest of this file is for the proofs.
+
+// The height of a heap of this size.
+pub spec fn level_count(size: Int) -> Int {
+  if u64.of(size) is some(bits) { bits.bit_width() } else { 0 }
+}
 
 pub spec fn Queue.copies<n>(self, ticket: Ticket) -> Int {
   opaque
