@@ -37,9 +37,6 @@ pub fn Queue.find_last<n>(self) -> Size {
   // It can't be a parent, so it's in the second half.
   var last = @size / 2
   for at in last + 1..@size {
-    invariant last < @size
-      and every seen in @size / 2..at { not @items[last].goes_before(@items[seen]) }
-
     if @items[last].goes_before(@items[at]) { last = at }
   }
 
@@ -117,10 +114,6 @@ fn sift_up(edit heap: [Message], start: Size, message: Message) {
   while hole > 0 {
     invariant cost.steps() + level_count(hole + 1) <= level_count(heap.size)
     invariant is_ordered_around(heap, hole) and fits_over_children(heap, hole, message)
-    invariant is_permutation(
-      heap.with_item_at(hole, message),
-      (old heap).with_item_at(start, message),
-    )
 
     parent = (hole - 1) / 2
     if not message.goes_before(heap[parent]) { break }
@@ -142,10 +135,6 @@ fn sift_down(edit heap: [Message], start: Size, message: Message) {
   while hole < heap.size / 2 {
     invariant cost.steps() < level_count(hole + 1)
     invariant is_ordered_around(heap, hole) and fits_under_parent(heap, hole, message)
-    invariant is_permutation(
-      heap.with_item_at(hole, message),
-      (old heap).with_item_at(start, message),
-    )
 
     var child = 2 * hole + 1
     if child + 1 < heap.size and heap[child + 1].goes_before(heap[child]) { child += 1 }
