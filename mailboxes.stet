@@ -7,11 +7,10 @@ pub module
 
 must only panic explicitly
 
-import cost
 import ./can { Controller, Frame, Id, Mailbox, mailbox_count }
 import ./health { Health }
 import ./message as messages { Message, blank }
-import ./queue { Queue, level_count }
+import ./queue { Queue, comparisons, max_comparisons }
 
 pub type Delay = health.Delay
 pub type Settings = health.Settings
@@ -190,8 +189,9 @@ pub fn Driver.service<n>(edit self, now: Duration) -> Report uses Controller {
   claim never uses Controller.load except [Driver.load_first]
 
   // The ceiling on an interrupt's work.
+  claim terminates
   claim controller_calls() <= 20
-  claim cost.steps() <= 10 * steps_per_move(n)
+  claim comparisons() <= 9 * max_comparisons(n + mailbox_count)
 
   @health.update(Controller.errors(), now)
   if @health.take_restart(now) { Controller.restart() }
@@ -214,7 +214,7 @@ fn Driver.clear_out<n>(edit self, edit report: Report) {
   claim every mailbox in 0..mailbox_count { @slots[mailbox] is none or not has_finished(mailbox) }
   claim has_made_way() or self == old self
   claim controller_calls() <= 6
-  claim cost.steps() <= 3 * steps_per_move(n)
+  claim comparisons() <= 3 * max_comparisons(n + mailbox_count)
   claim is_balanced(self, report, old self, old report)
 
   for mailbox in 0..mailbox_count {
@@ -225,7 +225,7 @@ fn Driver.clear_out<n>(edit self, edit report: Report) {
     invariant every other in 0..mailbox_count { @slots[other] is none or not has_finished(other) }
     invariant every later in mailbox..mailbox_count { @slots[later] == old @slots[later] }
     invariant controller_calls() <= 2 * mailbox
-    invariant cost.steps() <= mailbox * steps_per_move(n)
+    invariant comparisons() <= mailbox * max_comparisons(n + mailbox_count)
     invariant has_made_way() or self == old self
     invariant is_balanced(self, report, old self, old report)
 
@@ -247,7 +247,7 @@ fn Driver.refill<n>(edit self, edit report: Report) {
   claim every mailbox in 0..mailbox_count { @was_told(mailbox, old self) }
   claim if (old self).in_the_way_count() == mailbox_count { Controller.withdraw called }
   claim controller_calls() <= 12
-  claim cost.steps() <= 6 * steps_per_move(n)
+  claim comparisons() <= 6 * max_comparisons(n + mailbox_count)
   claim every mailbox in 0..mailbox_count { @heeds_status(mailbox, old self, report) }
   claim every mailbox in 0..mailbox_count {
     old @slots[mailbox] is not none or not has_finished(mailbox)
@@ -279,7 +279,7 @@ fn Driver.refill<n>(edit self, edit report: Report) {
 
     invariant every receipt in (old report).receipts() { report.receipts().has(receipt) }
     invariant controller_calls() <= 2 * move
-    invariant cost.steps() <= move * steps_per_move(n)
+    invariant comparisons() <= move * max_comparisons(n + mailbox_count)
     invariant move + @moves_left() <= 2 * mailbox_count
     invariant report.count + @in_the_way_count() <= mailbox_count
 
@@ -328,7 +328,7 @@ fn Driver.least_urgent_behind<n>(self, id: Id) -> Mailbox? {
 // Moves the first waiting message to a mailbox.
 fn Driver.load_first<n>(edit self, mailbox: Mailbox) {
   proved require @slots[mailbox] is none
-  proved require @waiting.size > 0 and not @has_loaded(@waiting.messages()[0].id())
+  proved require @waiting.size > 0 and @is_next_of_its_id(@waiting.messages()[0].frame)
 
   // The controller only gets the oldest message with an identifier, once the one before is gone.
   claim before Controller.load(target, frame) {
@@ -480,6 +480,3 @@ spec fn controller_calls() -> Int {
     + Controller.errors.calls.size
     + Controller.restart.calls.size
 }
-
-// Enough to choose a mailbox, and move one message into or out of the heap.
-spec fn steps_per_move(capacity: Int) -> Int { 12 + level_count(capacity + mailbox_count) }
