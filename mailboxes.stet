@@ -5,6 +5,8 @@
 
 pub module
 
+part terms
+
 must only panic explicitly
 
 import ./can { Controller, Frame, Id, Mailbox, mailbox_count }
@@ -70,7 +72,7 @@ pub type Driver<n> {
 }
   claim @waiting.size + @loaded_count() <= n + mailbox_count
 
-  // No message is held twice, and no ticket is used twice.
+  // No message is held twice, and the next ticket is later than any that is held.
   claim every ticket: Ticket { @copies(ticket) <= Int(Int(ticket) < @accepted_count) }
 
 pub fn Driver.new<n>(settings: Settings) -> Driver<n> {
@@ -112,6 +114,8 @@ pub fn Driver.send<n>(edit self, frame: Frame, kind: Kind = :event) -> Accepted 
     }
   }
 
+  claim @has_same_mailboxes(old self)
+
   message = Message { ticket: Ticket(@accepted_count), frame, kind }
   var dropped: Receipt? = none
   match @displaced_by(message) {
@@ -146,6 +150,7 @@ fn Driver.displaced_by<n>(self, message: Message) -> (Size, Outcome)? {
 // Gives up on a message, and returns its receipt if it was still waiting. If it's in a mailbox, a
 // service will report whether it was stopped in time. If it already has a result, nothing changes.
 pub fn Driver.cancel<n>(edit self, ticket: Ticket) -> Receipt? {
+  claim @has_same_mailboxes(old self)
   claim every other: Ticket {
     @copies(other) + Int(result?.ticket == other) == (old self).copies(other)
   }
@@ -168,24 +173,24 @@ pub fn Driver.service<n>(edit self, now: Duration) -> Report uses Controller {
   claim every mailbox in 0..mailbox_count { not @is_in_the_way(mailbox) }
 
   // Nor is one left that's outdated, canceled or held back by errors.
-  claim every mailbox in 0..mailbox_count { not @overstays(mailbox) }
+  claim @none_overstays()
 
   // A withdrawal counts as begun only if the controller was told.
-  claim every mailbox in 0..mailbox_count { @was_told(mailbox, old self) }
+  claim @has_told_controller(old self)
 
   // With chatter in every mailbox, a withdrawal begins, unless one turns out to have finished.
   claim if (old self).in_the_way_count() == mailbox_count { has_made_way() }
 
   // A message leaves its mailbox only on the controller's word. One that was sent gets its receipt,
   // even in the middle of a withdrawal, and so by the next claim it's no longer held.
-  claim every mailbox in 0..mailbox_count { @heeds_status(mailbox, old self, result) }
+  claim @heeds_controller(old self, result)
 
   // Each message either gets one receipt or is still held.
   claim every ticket: Ticket {
     @copies(ticket) + result.copies(ticket) == (old self).copies(ticket)
   }
 
-  // So the order that `load_first` claims holds for every frame.
+  // Every frame goes through `load_first`, and so keeps the order that it claims.
   claim never uses Controller.load except [Driver.load_first]
 
   // The ceiling on an interrupt's work.
@@ -202,15 +207,12 @@ pub fn Driver.service<n>(edit self, now: Duration) -> Report uses Controller {
   report
 }
 
-// Frees the mailboxes that have finished, and withdraws the messages that mayn't stay.
+// Frees the mailboxes that have finished, and withdraws the messages that can't stay.
 fn Driver.clear_out<n>(edit self, edit report: Report) {
   proved require report.count == 0
   claim report.count + @loaded_count() <= mailbox_count
-  claim every mailbox in 0..mailbox_count {
-    not @overstays(mailbox) and @was_told(mailbox, old self)
-  }
-
-  claim every mailbox in 0..mailbox_count { @heeds_status(mailbox, old self, report) }
+  claim @none_overstays() and @has_told_controller(old self)
+  claim @heeds_controller(old self, report)
   claim every mailbox in 0..mailbox_count { @slots[mailbox] is none or not has_finished(mailbox) }
   claim has_made_way() or self == old self
   claim controller_calls() <= 6
@@ -220,8 +222,8 @@ fn Driver.clear_out<n>(edit self, edit report: Report) {
   for mailbox in 0..mailbox_count {
     invariant report.count <= mailbox and report.count + @loaded_count() <= mailbox_count
     invariant every done in 0..mailbox { not @overstays(done) }
-    invariant every other in 0..mailbox_count { @was_told(other, old self) }
-    invariant every other in 0..mailbox_count { @heeds_status(other, old self, report) }
+    invariant @has_told_controller(old self)
+    invariant @heeds_controller(old self, report)
     invariant every other in 0..mailbox_count { @slots[other] is none or not has_finished(other) }
     invariant every later in mailbox..mailbox_count { @slots[later] == old @slots[later] }
     invariant controller_calls() <= 2 * mailbox
@@ -242,35 +244,31 @@ fn Driver.may_stay<n>(self, loaded: Loaded) -> Bool {
 // would otherwise go out ahead of it.
 fn Driver.refill<n>(edit self, edit report: Report) {
   proved require report.count + @loaded_count() <= mailbox_count
-  proved require every mailbox in 0..mailbox_count { not @overstays(mailbox) }
-  claim every mailbox in 0..mailbox_count { not @overstays(mailbox) }
-  claim every mailbox in 0..mailbox_count { @was_told(mailbox, old self) }
+  proved require @none_overstays()
+  claim @none_overstays()
+  claim @has_told_controller(old self)
   claim if (old self).in_the_way_count() == mailbox_count { Controller.withdraw called }
   claim controller_calls() <= 12
   claim comparisons() <= 6 * max_comparisons(n + mailbox_count)
-  claim every mailbox in 0..mailbox_count { @heeds_status(mailbox, old self, report) }
-  claim every mailbox in 0..mailbox_count {
-    old @slots[mailbox] is not none or not has_finished(mailbox)
-  }
-
+  claim @heeds_controller(old self, report)
+  claim (old self).owns_all_finished()
   claim every receipt in (old report).receipts() { report.receipts().has(receipt) }
   claim is_balanced(self, report, old self, old report)
   claim every mailbox in 0..mailbox_count { not @is_in_the_way(mailbox) }
 
   // Each mailbox needs at most one withdrawal and one load.
   for move in 0..2 * mailbox_count {
-    invariant every mailbox in 0..mailbox_count { not @overstays(mailbox) }
-    invariant every mailbox in 0..mailbox_count { @was_told(mailbox, old self) }
+    invariant @none_overstays()
+    invariant @has_told_controller(old self)
     invariant if (old self).in_the_way_count() == mailbox_count {
       @in_the_way_count() == mailbox_count or Controller.withdraw called
     }
 
     invariant is_balanced(self, report, old self, old report)
-    invariant every mailbox in 0..mailbox_count { @heeds_status(mailbox, old self, report) }
-    invariant every mailbox in 0..mailbox_count {
-      old @slots[mailbox] is not none or not has_finished(mailbox)
-    }
+    invariant @heeds_controller(old self, report)
+    invariant (old self).owns_all_finished()
 
+    // What's loaded here is never in the way, so it's never withdrawn in the same service.
     invariant every mailbox in 0..mailbox_count {
       if @is_in_the_way(mailbox) {
         @slots[mailbox] == old @slots[mailbox] and not has_finished(mailbox)
@@ -336,6 +334,7 @@ fn Driver.load_first<n>(edit self, mailbox: Mailbox) {
   }
 
   claim every ticket: Ticket { @copies(ticket) == (old self).copies(ticket) }
+  claim @slots[mailbox]?.message == (old @waiting).messages().first()
 
   message = @waiting.remove(0)
   @slots[mailbox] = Loaded { message }
@@ -373,110 +372,4 @@ fn Driver.collect<n>(edit self, mailbox: Mailbox, edit report: Report) {
   }
 
   @slots[mailbox] = none
-}
-
-spec fn is_behind(slot: Loaded?, id: Id) -> Bool {
-  slot is some(loaded) and not loaded.is_withdrawing and id < loaded.message.id()
-}
-
-spec fn Driver.is_in_the_way<n>(self, mailbox: Mailbox) -> Bool {
-  @slots[mailbox] is some(loaded)
-    and not loaded.is_withdrawing
-    and @waiting.has_ahead_of(loaded.message.id())
-}
-
-spec fn Driver.loaded_count<n>(self) -> Int {
-  Int(@slots[0] is not none) + Int(@slots[1] is not none) + Int(@slots[2] is not none)
-}
-
-spec fn Driver.in_the_way_count<n>(self) -> Int {
-  Int(@is_in_the_way(0)) + Int(@is_in_the_way(1)) + Int(@is_in_the_way(2))
-}
-
-spec fn Driver.moves_left<n>(self) -> Int {
-  2 * @in_the_way_count() + mailbox_count - @loaded_count()
-}
-
-spec fn Driver.overstays<n>(self, mailbox: Mailbox) -> Bool {
-  @slots[mailbox] is some(loaded)
-    and not loaded.is_withdrawing
-    and (loaded.drop_reason is not none or not @health.allows(loaded.message.id()))
-}
-
-spec fn Driver.is_withdrawing<n>(self, mailbox: Mailbox) -> Bool {
-  @slots[mailbox] is some(loaded) and loaded.is_withdrawing
-}
-
-spec fn Driver.was_told<n>(self, mailbox: Mailbox, before: Driver<n>) -> Bool {
-  if @is_withdrawing(mailbox) {
-    (before.is_withdrawing(mailbox) and @slots[mailbox] == before.slots[mailbox])
-      or Controller.withdraw(mailbox) called
-  }
-}
-
-spec fn has_made_way() -> Bool {
-  Controller.withdraw called
-    or Controller.status returned :sent
-    or Controller.status returned :withdrawn
-}
-
-// How many messages with this ticket are waiting or in a mailbox.
-pub spec fn Driver.copies<n>(self, ticket: Ticket) -> Int {
-  opaque
-
-  @waiting.copies(ticket)
-    + Int(@slots[0]?.message.ticket == ticket)
-    + Int(@slots[1]?.message.ticket == ticket)
-    + Int(@slots[2]?.message.ticket == ticket)
-}
-
-pub spec fn Report.copies(self, ticket: Ticket) -> Int {
-  opaque
-
-  @receipts().count(receipt => receipt.ticket == ticket)
-}
-
-spec fn is_balanced<n>(
-  driver: Driver<n>,
-  report: Report,
-  old_driver: Driver<n>,
-  old_report: Report,
-) -> Bool {
-  every ticket: Ticket {
-    driver.copies(ticket) + report.copies(ticket)
-      == old_driver.copies(ticket) + old_report.copies(ticket)
-  }
-}
-
-spec fn has_finished(mailbox: Mailbox) -> Bool {
-  Controller.status(mailbox) returned :sent or Controller.status(mailbox) returned :withdrawn
-}
-
-spec fn Driver.heeds_status<n>(self, mailbox: Mailbox, before: Driver<n>, report: Report) -> Bool {
-  if before.slots[mailbox] is some(loaded) {
-    (not Controller.status(mailbox) returned :sent
-        or report.receipts().has(loaded.message.receipt(:sent)))
-      and (has_finished(mailbox) or @slots[mailbox]?.message == loaded.message)
-  }
-}
-
-spec fn Driver.has_loaded<n>(self, id: Id) -> Bool {
-  any slot in @slots { slot is some(loaded) and loaded.message.id() == id }
-}
-
-spec fn Driver.is_next_of_its_id<n>(self, frame: Frame) -> Bool {
-  not @has_loaded(frame.id)
-    and @waiting.messages().first() is some(next)
-    and next.frame == frame
-    and every other in @waiting.messages() {
-      if other.frame.id == frame.id { next.ticket <= other.ticket }
-    }
-}
-
-spec fn controller_calls() -> Int {
-  Controller.load.calls.size
-    + Controller.withdraw.calls.size
-    + Controller.status.calls.size
-    + Controller.errors.calls.size
-    + Controller.restart.calls.size
 }
