@@ -12,3 +12,12 @@
 4. I get exactly one result for every message, and it says "sent" exactly when the message crossed the wire.
 5. An interrupt's work has a fixed ceiling, whatever is waiting and whatever the controller does.
 6. Being forced off the wire loses no message, and the driver comes back by itself.
+
+## Other rules that a user would notice
+- Priority is strict. While a message waits for the one before it with its identifier, less urgent ones are withdrawn too, so this node is silent between the two until it's serviced.
+- A full queue evicts the newest of its least urgent messages, whether that's an event or a reading. It never evicts from a mailbox.
+- A reading never replaces an event, and a new reading goes behind the events that share its identifier.
+- A reading that's refused doesn't outdate the one before it. One that's accepted does, even if it's later evicted or canceled.
+- If a message in a mailbox is both replaced and canceled, its receipt gives the later reason.
+- A counter that's high but not climbing starts no pause.
+- Messages are still accepted while the controller is off the wire.

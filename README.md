@@ -1,2 +1,79 @@
 # mailboxes
-A transmit driver for a CAN controller that has three mailboxes. SPEC.md says what it's for.
+A transmit driver for a CAN controller that has three mailboxes, so that a scooter's brake message never sits behind dashboard chatter. It queues messages by urgency, withdraws those that are in the way, replaces outdated readings, backs off from errors and rejoins the bus after being forced off. It needs no heap, and comes with a simulated bus.
+
+## Using it
+Add it with `stet add PATH scooter/mailboxes`, where PATH is this folder.
+
+```stet
+import scooter/mailboxes { Driver, Receipt, Settings }
+import scooter/mailboxes/can { Controller, Frame, Id }
+import scooter/mailboxes/simulator { Bus }
+
+fn print_receipt(receipt: Receipt) { Console.print("{receipt.frame.id} {receipt.outcome}") }
+
+fn main() {
+  var bus = Bus()
+  var driver = Driver<32>(Settings { last_critical: Id.standard(0x0ff) })
+
+  for speed in [u8(25), 24] {
+    reading = driver.send(Frame(Id.standard(0x400), [speed]), :reading)
+    if reading.dropped is some(receipt) { print_receipt(receipt) }
+  }
+
+  brake = driver.send(Frame(Id.standard(0x010), [1]))
+  if brake.dropped is some(receipt) { print_receipt(receipt) }
+
+  while bus.now < 1s {
+    now = bus.now
+    report = with Controller = edit bus { driver.service(now) }
+    for receipt in report.receipts() { print_receipt(receipt) }
+    _ = bus.run_until(report.wake_at else 1s)  // This stops early at an interrupt.
+  }
+}
+```
+That prints `0x400 replaced`, `0x010 sent` and `0x400 sent`. For a longer ride, with a lost race and an outage, run `stet build demo/main.stet -o tmp/demo && tmp/demo`.
+
+| Call | What it does |
+|-|-|
+| `Driver<n>(settings)` | Makes a driver with room for n waiting messages, besides the three in mailboxes. |
+| `send(frame)` | Queues an event, and returns its ticket. In a full queue it evicts a less urgent message, or fails with `Full` if there's none. |
+| `send(frame, :reading)` | The same, but it also replaces the last reading with that identifier, if that can still be stopped. |
+| `cancel(ticket)` | Stops a message, unless it's too late. |
+| `service(now)` | Does all the work with the controller. Call it at each interrupt, including those for errors, after sending or canceling, and at the last report's `wake_at`. |
+
+Every accepted message gets one receipt: `sent`, `replaced`, `evicted` or `canceled`. It's returned by the call that settled it, so look at what `send` and `cancel` return as well as at each report.
+
+For a real controller, provide the five operations of the `Controller` port in can.stet. Calls on one driver mustn't overlap, so mask the interrupt around those that you make outside its handler.
+
+### Errors
+| Setting | Default | Meaning |
+|-|-|-|
+| `last_critical` | Required | This identifier and all more urgent ones never pause. |
+| `pause` | 1 ms | When an error counter climbs to 96 or beyond, other messages are withdrawn for this long. It doubles for every 32 more. |
+| `restart_delay` | 10 ms | How long to stay off the wire after being forced off. It doubles with each outage, up to 16 times as long, until a message is sent. |
+| `rejoin_poll` | 1 ms | How often to look whether a restarted controller is back. |
+
+## What's proved
+These hold whatever the controller answers. They're proved for several capacities, including 1, 32, 256 and 4096, and not for every n.
+- **Chatter gives way.** After a service, any message in a mailbox that's less urgent than a waiting one is being withdrawn. If all three were in the way, that service asked for a withdrawal, or found that one had already finished.
+- **Chatter can't fill the queue against you.** A message is refused only when n at least as urgent are waiting, and is evicted only for a more urgent one.
+- **A message that left is never queued again.** It stays in its mailbox until the controller says what happened. If that's "sent", even during a withdrawal, it gets that receipt and is gone from the driver.
+- **Messages that share an identifier reach the controller oldest first,** and one at a time.
+- **No message is lost or reported twice.** After each call, every message that the driver held either is still held, or has had one receipt.
+- **A service has a ceiling.** It ends, having made at most 20 calls to the controller, and at most 18 comparisons for each level of the heap, which is 108 for a `Driver<32>`.
+
+No index or sum in the driver can go out of range, apart from its 63-bit count of tickets. That's checked at run time, as are the identifiers, payload sizes and delays that you pass in. The compiler checks that a `Driver<32>` on the simulated controller never allocates.
+
+## What's only tested
+That every message does get its result in the end, that only a message that left is called `sent`, which of two identifiers is more urgent, replacing readings, canceling, backing off, recovering, and the simulator. Random rides compare the driver with a plain model and with what crossed the wire, while the bus moves between any two register accesses.
+
+It hasn't run on hardware. The simulator works in whole frames, and all nodes agree on whether one arrived. On a real CAN bus, an error in a frame's last bit can make the controller repeat one that a receiver has already accepted.
+
+## Speed
+bench/main.stet times the driver with its queue nearly full. These are from an x86-64 server. A service never searches the queue, but replacing, evicting and canceling do.
+
+| n | Three sends, and a service that reloads all three mailboxes | Three evictions, and a service that swaps all three | Replacing a reading |
+|-|-|-|-|
+| 32 | 110 ns | 240 ns | 10 ns |
+| 256 | 130 ns | 560 ns | 60 ns |
+| 4096 | 190 ns | 3,600 ns | 820 ns |
