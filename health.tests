@@ -57,3 +57,56 @@ test "repeated outages wait longer, until a message gets through" {
   health.note_sent()
   expect health.outage_delay() == 10ms
 }
+
+// None of these is a default.
+const custom = Settings {
+  last_critical: Id.extended(0x123_4567),
+  pause: 700us,
+  restart_delay: 3ms,
+  rejoin_poll: 250us,
+}
+
+test "a pause is as long as the settings say" {
+  (count, length) = each((u8(96), 700us), (u8(128), 1400us), (u8(255), 11_200us))
+  var health = Health(custom)
+  health.update(each(Errors { transmit: count }, Errors { receive: count }), 1s)
+  expect health.wake_at() == 1s + length
+}
+
+test "the settings say which identifiers are critical" {
+  var health = Health(custom)
+  health.update(Errors { transmit: 96 }, 0s)
+  expect health.allows(Id.extended(0x123_4567)) and not health.allows(Id.extended(0x123_4568))
+  expect health.allows(Id.standard(0x048)) and not health.allows(Id.standard(0x049))
+}
+
+test "the settings say when to restart, and how often to look again" {
+  var health = Health(custom), restarts = List<Duration>()
+  for tick in 0..=70 {
+    now = 50us * tick
+    health.update(off, now)
+    if health.take_restart(now) { restarts.push(now) }
+  }
+
+  expect restarts == [3ms, 3250us, 3500us]
+}
+
+test "repeated outages double the delay that the settings give" {
+  var health = Health(custom)
+  for delay in [3ms, 6ms, 12ms, 24ms, 48ms, 48ms] { expect health.outage_delay() == delay }
+}
+
+test "a shorter pause doesn't cut a longer one short" {
+  var health = Health(settings)
+  health.update(Errors { transmit: 224 }, 0s)
+  health.update(Errors { transmit: 224, receive: 96 }, 1ms)
+  expect health.wake_at() == 16ms
+}
+
+test "an outage ends a pause" {
+  var health = Health(Settings { ..settings, pause: 1s })
+  health.update(Errors { transmit: 240 }, 0s)
+  health.update(off, 1ms)
+  health.update(Errors {}, 15ms)
+  expect health.allows(Id.standard(0x7ff)) and health.wake_at() is none
+}
