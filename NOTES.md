@@ -20,4 +20,6 @@
 - A reading that's refused doesn't outdate the one before it. One that's accepted does, even if it's later evicted or canceled.
 - If a message in a mailbox is both replaced and canceled, its receipt gives the later reason.
 - A counter that's high but not climbing starts no pause.
+- A shorter pause doesn't cut a longer one short, but being forced off the wire ends one.
+- The driver knows only what a service sees. If the controller rejoins and is forced off again between two services, that's still one outage. A sent message resets the restart delay once it has been reported.
 - Messages are still accepted while the controller is off the wire.

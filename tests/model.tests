@@ -1,7 +1,8 @@
 // A plain version of the driver's bookkeeping, in one list. It's told of each call and each use of
 // the controller, and judges them by the rules in NOTES.md. It calls none of the driver's code.
 import ../can { Frame, Mailbox, MailboxStatus }
-import ../mailboxes { Accepted, Kind, Outcome, Receipt, Ticket }
+import ../mailboxes { Accepted, Kind, Outcome, Receipt, Report, Settings, Ticket }
+import ./error_model { ErrorModel }
 import ./rig { capacity }
 
 type Entry {
@@ -21,9 +22,10 @@ pub type Model {
   owed: List<Receipt> = [],
 
   pub readonly accepted_count: Int = 0,
+  pub errors: ErrorModel,
 }
 
-pub fn Model.new() -> Model { Model {} }
+pub fn Model.new(settings: Settings) -> Model { Model { errors: ErrorModel(settings) } }
 
 fn Model.waiting(self) -> List<Entry> {
   @entries.filter(entry => entry.mailbox is none).sorted_by(entry => entry.frame.id)
@@ -72,30 +74,34 @@ pub fn Model.cancel(edit self, ticket: Ticket) -> Receipt? {
 
 pub fn Model.see_load(edit self, mailbox: Mailbox, frame: Frame) {
   first = @waiting()[0]
-  expect frame == first.frame
+  expect frame == first.frame and not @errors.holds_back(frame.id)
   for edit entry in @entries {
     expect entry.mailbox != mailbox
     if entry.ticket == first.ticket { entry.mailbox = mailbox }
   }
 }
 
-// On a healthy bus, a withdrawal needs a reason.
-pub fn Model.see_withdraw(edit self, mailbox: Mailbox, is_healthy: Bool) {
+pub fn Model.see_withdraw(edit self, mailbox: Mailbox) {
   entry = @in_mailbox(mailbox)
   expect not entry.was_asked_for
-  expect not is_healthy or @should_withdraw(entry)
+  expect @should_withdraw(entry)
   @in_mailbox(mailbox).was_asked_for = true
 }
 
 fn Model.should_withdraw(self, loaded: Entry) -> Bool {
-  loaded.drop_reason is not none or @waiting().any(entry => entry.frame.id < loaded.frame.id)
+  loaded.drop_reason is not none
+    or @errors.holds_back(loaded.frame.id)
+    or @waiting().any(entry => entry.frame.id < loaded.frame.id)
 }
 
 pub fn Model.see_status(edit self, mailbox: Mailbox, status: MailboxStatus) {
   entry = @in_mailbox(mailbox)
   match (status, entry.drop_reason) {
     (:pending, _) => {}
-    (:sent, _) => @finish(entry, :sent)
+    (:sent, _) => {
+      @finish(entry, :sent)
+      @errors.see_sent()
+    }
     (:withdrawn, some(reason)) => @finish(entry, reason)
     (:withdrawn, none) => @in_mailbox(mailbox) = Entry {
       ..entry,
@@ -105,16 +111,18 @@ pub fn Model.see_status(edit self, mailbox: Mailbox, status: MailboxStatus) {
   }
 }
 
-pub fn Model.see_service_end(edit self, receipts: [Receipt]) {
-  expect receipts == @owed
+pub fn Model.see_service_end(edit self, report: Report) {
+  expect report.receipts() == @owed
   @owed.clear()
+  @errors.see_service_end(report.wake_at)
+  if @loadable() is some(frame) { expect @errors.holds_back(frame.id) }
   for entry in @entries {
     if entry.mailbox is not none and @should_withdraw(entry) { expect entry.was_asked_for }
   }
 }
 
 // The next frame, if only the state of the bus could be keeping it out of a mailbox.
-pub fn Model.loadable(self) -> Frame? {
+fn Model.loadable(self) -> Frame? {
   next = try @waiting().first()
   loaded = @entries.filter(entry => entry.mailbox is not none)
   if loaded.size == 3 or loaded.any(entry => entry.frame.id == next.frame.id) { return none }

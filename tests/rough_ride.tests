@@ -30,10 +30,12 @@ type Awkward {
   conditions: Conditions,
   rng: random.Rng,
   bus: Bus = Bus(),
-  model: Model = Model(),
+  model: Model = Model(settings),
   was_asked: [Bool; 3] = [false; 3],
   lost_races: Int = 0,
   restarts: Int = 0,
+  loads_in_a_pause: Int = 0,
+  withdrawals_in_a_pause: Int = 0,
 }
 
 fn Awkward.pass(edit self, time: Duration) {
@@ -56,13 +58,15 @@ Awkward is Controller {
   fn load(edit self, mailbox: Mailbox, frame: Frame) {
     @before_access()
     @model.see_load(mailbox, frame)
+    @loads_in_a_pause += Int(@model.errors.is_paused())
     @was_asked[mailbox] = false
     with Controller = edit @bus { Controller.load(mailbox, frame) }
   }
 
   fn withdraw(edit self, mailbox: Mailbox) {
     @before_access()
-    @model.see_withdraw(mailbox, not @conditions.is_noisy)
+    @model.see_withdraw(mailbox)
+    @withdrawals_in_a_pause += Int(@model.errors.is_paused())
     @was_asked[mailbox] = true
     if not @conditions.has_slow_withdrawals {
       with Controller = edit @bus { Controller.withdraw(mailbox) }
@@ -79,11 +83,14 @@ Awkward is Controller {
 
   fn errors(edit self) -> Errors {
     @before_access()
-    with Controller = edit @bus { Controller.errors() }
+    errors = with Controller = edit @bus { Controller.errors() }
+    @model.errors.see_errors(errors)
+    errors
   }
 
   fn restart(edit self) {
     @before_access()
+    @model.errors.see_restart()
     @restarts += 1
     with Controller = edit @bus { Controller.restart() }
   }
@@ -111,14 +118,10 @@ fn Ride.cancel(edit self, ticket: Ticket) {
 
 fn Ride.service(edit self) {
   now = @world.bus.now
+  @world.model.errors.see_service_start(now)
   report = with Controller = edit @world { @driver.service(now) }
   @receipts.extend(report.receipts())
-  @world.model.see_service_end(report.receipts())
-
-  // Only errors hold a message back, and then the driver asks to be woken.
-  if @world.model.loadable() is not none {
-    expect @world.conditions.is_noisy and report.wake_at is some(time) and time > now
-  }
+  @world.model.see_service_end(report)
 }
 
 fn Ride.take_step(edit self, edit rng: random.Rng) {
@@ -161,7 +164,7 @@ test "the rules hold on any ride" (conditions: Conditions, seed: u32) {
   _ = checked_ride(conditions, seed, 400)
 }
 
-test "a long ride meets lost races, outages and every outcome" {
+test "a long ride meets lost races, pauses, outages and every outcome" {
   conditions = Conditions {
     is_noisy: true,
     has_slow_registers: true,
@@ -171,6 +174,7 @@ test "a long ride meets lost races, outages and every outcome" {
 
   ride = checked_ride(conditions, 1, 20_000)
   expect ride.world.lost_races >= 50 and ride.world.restarts >= 10
+  expect ride.world.loads_in_a_pause >= 10 and ride.world.withdrawals_in_a_pause >= 10
   for outcome in Outcome.all {
     expect ride.receipts.count(receipt => receipt.outcome == outcome) >= 50
   }

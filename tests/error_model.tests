@@ -1,0 +1,81 @@
+// A plain version of backing off and recovering, written from the table of settings in README.md.
+// It's told what the driver learns from the controller, and calls none of the driver's code.
+import ../can { Errors, Id }
+import ../mailboxes { Settings }
+
+pub type ErrorModel {
+  settings: Settings,
+  now: Duration = 0s,
+  errors: Errors = Errors {},
+  has_read_errors: Bool = false,
+  pause_ends: List<Duration> = [],
+  outages_since_sent: Int = 0,
+  next_restart: Duration = 0s,
+}
+
+pub fn ErrorModel.new(settings: Settings) -> ErrorModel { ErrorModel { settings } }
+
+table pause_factor(count: u8) -> Int {
+  0..=95    => 0
+  96..=127  => 1
+  128..=159 => 2
+  160..=191 => 4
+  192..=223 => 8
+  224..=255 => 16
+}
+
+table restart_factor(earlier_outages: Int) -> Int {
+  0    => 1
+  1    => 2
+  2    => 4
+  3    => 8
+  else => 16
+}
+
+pub fn ErrorModel.see_service_start(edit self, now: Duration) {
+  @now = now
+  @has_read_errors = false
+}
+
+pub fn ErrorModel.see_errors(edit self, errors: Errors) {
+  for (before, count) in [(@errors.transmit, errors.transmit), (@errors.receive, errors.receive)] {
+    if count > before {
+      @pause_ends.push(@now + @settings.pause * pause_factor(count))
+    }
+  }
+
+  if errors.is_bus_off and not @errors.is_bus_off {
+    @pause_ends.clear()
+    @next_restart = @now + @settings.restart_delay * restart_factor(@outages_since_sent)
+    @outages_since_sent += 1
+  }
+
+  now = @now
+  @pause_ends.retain(end => end > now)
+  @errors = errors
+  @has_read_errors = true
+}
+
+pub fn ErrorModel.see_restart(edit self) {
+  expect @has_read_errors and @errors.is_bus_off and @next_restart <= @now
+  @next_restart = @now + @settings.rejoin_poll
+}
+
+pub fn ErrorModel.see_sent(edit self) { @outages_since_sent = 0 }
+
+pub fn ErrorModel.see_service_end(self, wake_at: Duration?) {
+  expect @has_read_errors
+  if @errors.is_bus_off {
+    expect @next_restart > @now and wake_at == @next_restart
+  } else {
+    expect wake_at == @pause_ends.max()
+  }
+}
+
+pub fn ErrorModel.is_paused(self) -> Bool { not @errors.is_bus_off and not @pause_ends.is_empty() }
+
+// Whether errors should be keeping this identifier out of the mailboxes.
+pub fn ErrorModel.holds_back(self, id: Id) -> Bool {
+  expect @has_read_errors
+  @errors.is_bus_off or (@is_paused() and id > @settings.last_critical)
+}
