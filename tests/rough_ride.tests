@@ -32,6 +32,7 @@ type Awkward {
   bus: Bus = Bus(),
   model: Model = Model(settings),
   was_asked: [Bool; 3] = [false; 3],
+  has_interrupt: Bool = false,
   lost_races: Int = 0,
   restarts: Int = 0,
   loads_in_a_pause: Int = 0,
@@ -40,7 +41,7 @@ type Awkward {
 
 fn Awkward.pass(edit self, time: Duration) {
   deadline = @bus.now + time
-  while @bus.run_until(deadline) {}
+  while @bus.run_until(deadline) { @has_interrupt = true }
 }
 
 fn Awkward.before_access(edit self) {
@@ -100,6 +101,7 @@ type Ride {
   driver: Driver<capacity> = Driver.new(settings),
   world: Awkward,
   receipts: List<Receipt> = [],
+  wake_at: Duration? = none,
 }
 
 // Each frame carries its ticket, so that the wire shows which message it was.
@@ -118,9 +120,11 @@ fn Ride.cancel(edit self, ticket: Ticket) {
 
 fn Ride.service(edit self) {
   now = @world.bus.now
+  @world.has_interrupt = false
   @world.model.errors.see_service_start(now)
   report = with Controller = edit @world { @driver.service(now) }
   @receipts.extend(report.receipts())
+  @wake_at = report.wake_at
   @world.model.see_service_end(report)
 }
 
@@ -136,15 +140,25 @@ fn Ride.take_step(edit self, edit rng: random.Rng) {
   }
 }
 
+// From here on the driver is serviced only at an interrupt or when it asks, so a message that it
+// forgets to be woken for gets no result.
+fn Ride.finish(edit self) {
+  deadline = @world.bus.now + 2s
+  while @world.bus.now < deadline {
+    @service()
+    if @world.has_interrupt { continue }
+    if not @world.bus.run_until(@wake_at else deadline) and @wake_at is none { return }
+  }
+
+  panic("the driver never came to rest")
+}
+
 // Takes a ride, lets the driver finish, and compares its results with what crossed the wire.
 fn checked_ride(conditions: Conditions, seed: u32, step_count: Int) -> Ride {
   var rng = random.stream(seed, 0)
   var ride = Ride { world: Awkward { conditions, rng: random.stream(seed, 1) } }
   for _ in 0..step_count { ride.take_step(edit rng) }
-  for _ in 0..40 {
-    ride.world.pass(50ms)
-    ride.service()
-  }
+  ride.finish()
 
   tickets = ride.receipts.map(receipt => Int(receipt.ticket))
   expect tickets.sorted() == List.filled_by(ride.world.model.accepted_count, ticket => ticket)
