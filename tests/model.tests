@@ -3,7 +3,6 @@
 import ../can { Frame, Mailbox, MailboxStatus }
 import ../mailboxes { Accepted, Kind, Outcome, Receipt, Report, Settings, Ticket }
 import ./error_model { ErrorModel }
-import ./rig { capacity }
 
 type Entry {
   ticket: Ticket,
@@ -15,6 +14,8 @@ type Entry {
 }
 
 pub type Model {
+  capacity: Int,
+
   // The messages that have no result yet, oldest first.
   entries: List<Entry> = [],
 
@@ -25,7 +26,9 @@ pub type Model {
   pub errors: ErrorModel,
 }
 
-pub fn Model.new(settings: Settings) -> Model { Model { errors: ErrorModel(settings) } }
+pub fn Model.new(capacity: Int, settings: Settings) -> Model {
+  Model { capacity, errors: ErrorModel(settings) }
+}
 
 fn Model.waiting(self) -> List<Entry> {
   @entries.filter(entry => entry.mailbox is none).sorted_by(entry => entry.frame.id)
@@ -51,7 +54,7 @@ fn Model.drop_where(edit self, reason: Outcome, matches: fn(Entry) -> Bool) {
 pub fn Model.send(edit self, frame: Frame, kind: Kind) -> Accepted? {
   new = Entry { ticket: Ticket(@accepted_count), frame, kind }
   waiting = @waiting()
-  if waiting.size >= capacity and not waiting.any(entry => are_one_reading(entry, new)) {
+  if waiting.size >= @capacity and not waiting.any(entry => are_one_reading(entry, new)) {
     last = waiting[waiting.size - 1]
     if last.frame.id <= frame.id { return none }
     @finish(last, :evicted)

@@ -1,10 +1,10 @@
 // Random rides, in which the bus keeps moving between any two of the driver's register accesses.
 import random
 import ../can { Controller, Errors, Frame, Id, Mailbox, MailboxStatus }
-import ../mailboxes { Accepted, Driver, Kind, Outcome, Receipt, Ticket }
+import ../mailboxes { Accepted, Driver, Kind, Outcome, Receipt, Settings, Ticket }
 import ../simulator { Bus }
 import ./model { Model }
-import ./rig { capacity, settings }
+import ./rig
 
 const ids = [
   Id.standard(0x000),
@@ -30,7 +30,7 @@ type Awkward {
   conditions: Conditions,
   rng: random.Rng,
   bus: Bus = Bus(),
-  model: Model = Model(settings),
+  model: Model,
   was_asked: [Bool; 3] = [false; 3],
   has_interrupt: Bool = false,
   lost_races: Int = 0,
@@ -97,28 +97,28 @@ Awkward is Controller {
   }
 }
 
-type Ride {
-  driver: Driver<capacity> = Driver.new(settings),
+type Ride<n> {
+  driver: Driver<n>,
   world: Awkward,
   receipts: List<Receipt> = [],
   wake_at: Duration? = none,
 }
 
 // Each frame carries its ticket, so that the wire shows which message it was.
-fn Ride.send(edit self, id: Id, kind: Kind) {
+fn Ride.send<n>(edit self, id: Id, kind: Kind) {
   frame = Frame(id, u32(@world.model.accepted_count).be_bytes())
   accepted: Accepted? = @driver.send(frame, kind) catch _ { none }
   expect accepted == @world.model.send(frame, kind)
   if accepted?.dropped is some(receipt) { @receipts.push(receipt) }
 }
 
-fn Ride.cancel(edit self, ticket: Ticket) {
+fn Ride.cancel<n>(edit self, ticket: Ticket) {
   canceled = @driver.cancel(ticket)
   expect canceled == @world.model.cancel(ticket)
   if canceled is some(receipt) { @receipts.push(receipt) }
 }
 
-fn Ride.service(edit self) {
+fn Ride.service<n>(edit self) {
   now = @world.bus.now
   @world.has_interrupt = false
   @world.model.errors.see_service_start(now)
@@ -128,7 +128,7 @@ fn Ride.service(edit self) {
   @world.model.see_service_end(report)
 }
 
-fn Ride.take_step(edit self, edit rng: random.Rng) {
+fn Ride.take_step<n>(edit self, edit rng: random.Rng) {
   match rng.below(100) {
     0..=34 => @send(ids[rng.below(ids.size)], Kind.all[rng.below(2)])
     35..=39 => @cancel(Ticket(@world.model.accepted_count - rng.below(8)))
@@ -142,7 +142,7 @@ fn Ride.take_step(edit self, edit rng: random.Rng) {
 
 // From here on the driver is serviced only at an interrupt or when it asks, so a message that it
 // forgets to be woken for gets no result.
-fn Ride.finish(edit self) {
+fn Ride.finish<n>(edit self) {
   deadline = @world.bus.now + 2s
   while @world.bus.now < deadline {
     @service()
@@ -154,9 +154,15 @@ fn Ride.finish(edit self) {
 }
 
 // Takes a ride, lets the driver finish, and compares its results with what crossed the wire.
-fn checked_ride(conditions: Conditions, seed: u32, step_count: Int) -> Ride {
+fn checked_ride<n>(
+  settings: Settings,
+  conditions: Conditions,
+  seed: u32,
+  step_count: Int,
+) -> Ride<n> {
   var rng = random.stream(seed, 0)
-  var ride = Ride { world: Awkward { conditions, rng: random.stream(seed, 1) } }
+  world = Awkward { conditions, rng: random.stream(seed, 1), model: Model(n, settings) }
+  var ride = Ride { driver: Driver<n>(settings), world }
   for _ in 0..step_count { ride.take_step(edit rng) }
   ride.finish()
 
@@ -174,8 +180,29 @@ fn checked_ride(conditions: Conditions, seed: u32, step_count: Int) -> Ride {
   ride
 }
 
+// The delays are on the scale of a ride's noise, so that they both outlast it and end inside it.
+fn random_settings(seed: u32) -> Settings {
+  var rng = random.stream(seed, 2)
+  Settings {
+    last_critical: ids[rng.below(ids.size)],
+    pause: 1us * rng.between(1, 3000),
+    restart_delay: 1us * rng.between(1, 20_000),
+    rejoin_poll: 1us * rng.between(1, 5000),
+  }
+}
+
 test "the rules hold on any ride" (conditions: Conditions, seed: u32) {
-  _ = checked_ride(conditions, seed, 400)
+  _ = checked_ride<6>(rig.settings, conditions, seed, 400)
+}
+
+test "the rules hold with any settings, in small and large queues" (
+  conditions: Conditions,
+  seed: u32,
+) {
+  settings = random_settings(seed)
+  _ = checked_ride<1>(settings, conditions, seed, 400)
+  _ = checked_ride<6>(settings, conditions, seed, 400)
+  _ = checked_ride<32>(settings, conditions, seed, 400)
 }
 
 test "a long ride meets lost races, pauses, outages and every outcome" {
@@ -186,10 +213,17 @@ test "a long ride meets lost races, pauses, outages and every outcome" {
     drops_frames_when_off: each(false, true),
   }
 
-  ride = checked_ride(conditions, 1, 20_000)
-  expect ride.world.lost_races >= 50 and ride.world.restarts >= 10
-  expect ride.world.loads_in_a_pause >= 10 and ride.world.withdrawals_in_a_pause >= 10
+  match each(1, 6, 32) {
+    1 => checked_ride<1>(random_settings(1), conditions, 1, 20_000).expect_variety()
+    6 => checked_ride<6>(rig.settings, conditions, 1, 20_000).expect_variety()
+    else => checked_ride<32>(random_settings(2), conditions, 1, 20_000).expect_variety()
+  }
+}
+
+fn Ride.expect_variety<n>(self) {
+  expect @world.lost_races >= 50 and @world.restarts >= 10
+  expect @world.loads_in_a_pause >= 10 and @world.withdrawals_in_a_pause >= 10
   for outcome in Outcome.all {
-    expect ride.receipts.count(receipt => receipt.outcome == outcome) >= 50
+    expect @receipts.count(receipt => receipt.outcome == outcome) >= 50
   }
 }
