@@ -102,6 +102,9 @@ type Ride<n> {
   world: Awkward,
   receipts: List<Receipt> = [],
   wake_at: Duration? = none,
+
+  // For each ticket, the time of the first service after it was accepted.
+  serviced_at: List<Duration> = [],
 }
 
 // Each frame carries its ticket, so that the wire shows which message it was.
@@ -120,6 +123,7 @@ fn Ride.cancel<n>(edit self, ticket: Ticket) {
 
 fn Ride.service<n>(edit self) {
   now = @world.bus.now
+  @serviced_at.grow_to(@world.model.accepted_count, now)
   @world.has_interrupt = false
   @world.model.errors.see_service_start(now)
   report = with Controller = edit @world { @driver.service(now) }
@@ -203,6 +207,30 @@ test "the rules hold with any settings, in small and large queues" (
   _ = checked_ride<1>(settings, conditions, seed, 400)
   _ = checked_ride<6>(settings, conditions, seed, 400)
   _ = checked_ride<32>(settings, conditions, seed, 400)
+}
+
+// This judges by the wire alone, so it would catch a mistake that the model shares with the driver.
+test "no frame starts while a more urgent one that a service has seen is still to go" (
+  is_noisy: Bool,
+  drops_frames_when_off: Bool,
+  seed: u32,
+) {
+  // A slow controller can start a frame between the start of a service and its withdrawal.
+  conditions = Conditions {
+    is_noisy,
+    has_slow_registers: false,
+    has_slow_withdrawals: false,
+    drops_frames_when_off,
+  }
+
+  ride = checked_ride<6>(random_settings(seed), conditions, seed, 400)
+  wire = ride.world.bus.delivered.filter(transmission => transmission.sender != :other_node)
+  for at, urgent in wire {
+    ticket = urgent.frame.payload().be32(0) else panic("each frame carries its ticket")
+    for earlier in wire[..at] {
+      expect earlier.frame.id <= urgent.frame.id or earlier.start < ride.serviced_at[ticket]
+    }
+  }
 }
 
 test "a long ride meets lost races, pauses, outages and every outcome" {
