@@ -195,6 +195,8 @@ pub fn Driver.service<n>(edit self, now: Duration) -> Report uses Controller {
 
   // The ceiling on an interrupt's work.
   claim terminates
+  claim never uses Queue.messages
+  claim never uses Queue.find_last
   claim controller_calls() <= 20
   claim comparisons() <= 9 * max_comparisons(n + mailbox_count)
 

@@ -13,7 +13,8 @@ pub fn Queue.new<n>() -> Queue<n> {
   Queue { items: [blank; n], size: 0 }
 }
 
-// The messages in no useful order. Other methods take and return positions in this slice.
+// The messages in no useful order. Other methods take and return positions in this slice. It's for
+// searching, so a service isn't allowed to call it, even through another method.
 pub fn Queue.messages<n>(self) -> [Message] { @items[..@size] }
 
 // The message that goes before all the others. Its position is 0.
@@ -24,7 +25,7 @@ pub fn Queue.first<n>(self) -> Message? {
     root_is_first(@messages(), at)
   }
 
-  @messages().first()
+  @items[..@size].first()
 }
 
 // The position of the message that goes after all the others.
