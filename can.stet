@@ -33,6 +33,19 @@ pub fn Id.number(self) -> Int {
   if @is_extended() { (first << 18) + Int(@bits) % extended_flag } else { first }
 }
 
+// Identifiers compare as they do on the wire, where a standard one wins a tie in the first 11 bits.
+pub proof fn lowest_id_wins(
+  a: StandardNumber,
+  b: StandardNumber,
+  c: ExtendedNumber,
+  d: ExtendedNumber,
+) {
+  claim (Id.standard(a) < Id.standard(b)) == (a < b)
+  claim (Id.extended(c) < Id.extended(d)) == (c < d)
+  claim (Id.standard(a) < Id.extended(c)) == (a <= c >> 18)
+  claim Id.standard(a) != Id.extended(c)
+}
+
 Id is Shown {
   fn text(self) -> Text { "0x{@number().hex(if @is_extended() { 8 } else { 3 })}" }
 }
