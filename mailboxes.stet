@@ -44,6 +44,10 @@ pub fn Report.receipts(self) -> [Receipt] { @items[..@count] }
 
 fn Report.add(edit self, receipt: Receipt) {
   require @count < mailbox_count
+  claim every other: Receipt {
+    @receipts().has(other) == ((old self).receipts().has(other) or other == receipt)
+  }
+
   claim every ticket: Ticket {
     @copies(ticket) == (old self).copies(ticket) + Int(receipt.ticket == ticket)
   }
@@ -59,7 +63,7 @@ type Loaded {
 
   // Set once the message is no longer wanted. It's the result if the withdrawal is in time.
   drop_reason: Outcome? = none,
-}
+} where drop_reason is none or drop_reason == :replaced or drop_reason == :canceled
 
 // A driver with room for n messages to wait, besides those in the mailboxes.
 pub type Driver<n> {
@@ -92,8 +96,13 @@ pub fn Driver.send<n>(edit self, frame: Frame, kind: Kind = :event) -> Accepted 
 
   claim if succeeds and result.dropped is some(receipt) {
     match receipt.outcome {
-      :evicted => old @waiting.size >= n and frame.id < receipt.frame.id
-      :replaced => kind == :reading and frame.id == receipt.frame.id
+      :evicted => {
+        old @waiting.size >= n and frame.id < receipt.frame.id and (old self).has_waiting(receipt)
+      }
+      :replaced => {
+        older = Message { ticket: receipt.ticket, frame: receipt.frame, kind: :reading }
+        kind == :reading and frame.id == older.frame.id and (old @waiting).messages().has(older)
+      }
       :sent | :canceled => false
     }
   }
@@ -114,7 +123,12 @@ pub fn Driver.send<n>(edit self, frame: Frame, kind: Kind = :event) -> Accepted 
     }
   }
 
+  // In the mailboxes, it marks just the readings that it outdates.
   claim @has_same_mailboxes(old self)
+  claim every mailbox in 0..mailbox_count {
+    is_outdated = succeeds and kind == :reading and @holds_reading(mailbox, frame.id)
+    @drop_reason(mailbox) == if is_outdated { :replaced } else { (old self).drop_reason(mailbox) }
+  }
 
   message = Message { ticket: Ticket(@accepted_count), frame, kind }
   var dropped: Receipt? = none
@@ -150,7 +164,18 @@ fn Driver.displaced_by<n>(self, message: Message) -> (Size, Outcome)? {
 // Gives up on a message, and returns its receipt if it was still waiting. If it's in a mailbox, a
 // service will report whether it was stopped in time. If it already has a result, nothing changes.
 pub fn Driver.cancel<n>(edit self, ticket: Ticket) -> Receipt? {
+  claim (result is not none) == (old @waiting).messages().any(message => message.ticket == ticket)
+  claim if result is some(receipt) {
+    receipt.ticket == ticket and receipt.outcome == :canceled and (old self).has_waiting(receipt)
+  }
+
+  // In the mailboxes, it marks just this message.
   claim @has_same_mailboxes(old self)
+  claim every mailbox in 0..mailbox_count {
+    is_canceled = @slots[mailbox]?.message.ticket == ticket
+    @drop_reason(mailbox) == if is_canceled { :canceled } else { (old self).drop_reason(mailbox) }
+  }
+
   claim every other: Ticket {
     @copies(other) + Int(result?.ticket == other) == (old self).copies(other)
   }
@@ -185,6 +210,12 @@ pub fn Driver.service<n>(edit self, now: Duration) -> Report uses Controller {
   // even in the middle of a withdrawal, and so by the next claim it's no longer held.
   claim @heeds_controller(old self, result)
 
+  // A receipt says `sent` only if the controller did, and `replaced` or `canceled` only of a
+  // message that `send` or `cancel` had marked so, and that the controller gave back.
+  claim (old self).reports_drops(result)
+  claim result.receipts().size == (old self).settled_count()
+  claim @marks_nothing(old self)
+
   // Each message either gets one receipt or is still held.
   claim every ticket: Ticket {
     @copies(ticket) + result.copies(ticket) == (old self).copies(ticket)
@@ -216,6 +247,11 @@ fn Driver.clear_out<n>(edit self, edit report: Report) {
   claim @none_overstays() and @has_told_controller(old self)
   claim @heeds_controller(old self, report)
   claim every mailbox in 0..mailbox_count { @slots[mailbox] is none or not has_finished(mailbox) }
+  claim report.count == (old self).settled_count() and (old self).reports_drops(report)
+  claim every mailbox in 0..mailbox_count {
+    @slots[mailbox] is none or @has_kept(mailbox, old self)
+  }
+
   claim has_made_way() or self == old self
   claim controller_calls() <= 6
   claim comparisons() <= 3 * max_comparisons(n + mailbox_count)
@@ -227,6 +263,12 @@ fn Driver.clear_out<n>(edit self, edit report: Report) {
     invariant @has_told_controller(old self)
     invariant @heeds_controller(old self, report)
     invariant every other in 0..mailbox_count { @slots[other] is none or not has_finished(other) }
+    invariant report.count == (old self).settled_count()
+    invariant (old self).reports_drops(report)
+    invariant every other in 0..mailbox_count {
+      @slots[other] is none or @has_kept(other, old self)
+    }
+
     invariant every later in mailbox..mailbox_count { @slots[later] == old @slots[later] }
     invariant controller_calls() <= 2 * mailbox
     invariant comparisons() <= mailbox * max_comparisons(n + mailbox_count)
@@ -254,7 +296,10 @@ fn Driver.refill<n>(edit self, edit report: Report) {
   claim comparisons() <= 6 * max_comparisons(n + mailbox_count)
   claim @heeds_controller(old self, report)
   claim (old self).owns_all_finished()
-  claim every receipt in (old report).receipts() { report.receipts().has(receipt) }
+  claim @marks_nothing(old self)
+  claim report.count == old report.count + (old self).settled_count()
+  claim (old self).reports_drops(report)
+  claim report.has_all(old report)
   claim is_balanced(self, report, old self, old report)
   claim every mailbox in 0..mailbox_count { not @is_in_the_way(mailbox) }
 
@@ -269,6 +314,9 @@ fn Driver.refill<n>(edit self, edit report: Report) {
     invariant is_balanced(self, report, old self, old report)
     invariant @heeds_controller(old self, report)
     invariant (old self).owns_all_finished()
+    invariant @marks_nothing(old self)
+    invariant report.count == old report.count + (old self).settled_count()
+    invariant (old self).reports_drops(report)
 
     // What's loaded here is never in the way, so it's never withdrawn in the same service.
     invariant every mailbox in 0..mailbox_count {
@@ -277,7 +325,7 @@ fn Driver.refill<n>(edit self, edit report: Report) {
       }
     }
 
-    invariant every receipt in (old report).receipts() { report.receipts().has(receipt) }
+    invariant report.has_all(old report)
     invariant controller_calls() <= 2 * move
     invariant comparisons() <= move * max_comparisons(n + mailbox_count)
     invariant move + @moves_left() <= 2 * mailbox_count
@@ -289,12 +337,11 @@ fn Driver.refill<n>(edit self, edit report: Report) {
       @load_first(mailbox)
     } else {
       mailbox = @least_urgent_behind(next.id()) else return
-      @withdraw(mailbox)
-
-      // Most withdrawals finish at once, so the swap needn't wait for another interrupt.
-      @collect(mailbox, edit report)
+      @swap_out(mailbox, edit report)
     }
   }
+
+  prove @in_the_way_count() == 0
 }
 
 // Returns a free mailbox, if a message with this identifier may be loaded now. Controllers break
@@ -310,7 +357,7 @@ fn Driver.mailbox_for<n>(self, id: Id) -> Mailbox? {
 // aren't being withdrawn yet.
 fn Driver.least_urgent_behind<n>(self, id: Id) -> Mailbox? {
   claim match result {
-    some(mailbox) => is_behind(@slots[mailbox], id)
+    some(mailbox) => is_behind(@slots[mailbox], id) and @is_least_urgent(mailbox)
     none => every slot in @slots { not is_behind(slot, id) }
   }
 
@@ -336,11 +383,47 @@ fn Driver.load_first<n>(edit self, mailbox: Mailbox) {
   }
 
   claim every ticket: Ticket { @copies(ticket) == (old self).copies(ticket) }
-  claim @slots[mailbox]?.message == (old @waiting).messages().first()
+  claim @slots[mailbox] == Loaded { message: (old @waiting).messages()[0] }
+  claim @moves_on(mailbox, old self)
+  claim @moves_left() < (old self).moves_left()
+    and @in_the_way_count() <= (old self).in_the_way_count()
+  claim controller_calls() == 1 and comparisons() <= max_comparisons(n + mailbox_count)
 
   message = @waiting.remove(0)
   @slots[mailbox] = Loaded { message }
   Controller.load(mailbox, message.frame)
+}
+
+// Withdraws the least urgent of the messages that are in the way.
+fn Driver.swap_out<n>(edit self, mailbox: Mailbox, edit report: Report) {
+  proved require @is_in_the_way(mailbox) and @is_least_urgent(mailbox)
+  proved require report.count < mailbox_count
+  claim @moves_on(mailbox, old self)
+  claim @moves_left() < (old self).moves_left()
+    and @in_the_way_count() < (old self).in_the_way_count()
+  claim report.count <= old report.count + 1
+  claim Controller.withdraw(mailbox) called
+  claim every other in 0..mailbox_count { other == mailbox or not has_finished(other) }
+  claim (@slots[mailbox] is none) == has_finished(mailbox)
+  claim @slots[mailbox] is none or (@has_kept(mailbox, old self) and @is_withdrawing(mailbox))
+  claim @heeds_controller(old self, report) and (old self).reports_drops(report)
+  claim report.count == old report.count + Int((old self).is_settled(mailbox))
+  claim report.has_all(old report)
+  claim is_balanced(self, report, old self, old report)
+  claim controller_calls() <= 2 and comparisons() <= max_comparisons(n + mailbox_count)
+
+  @withdraw(mailbox)
+
+  // Most withdrawals finish at once, so the swap needn't wait for another interrupt.
+  @collect(mailbox, edit report)
+  prove every other in 0..mailbox_count { other == mailbox or @slots[other] == old @slots[other] }
+  prove not @is_in_the_way(mailbox)
+  prove every id: Id {
+    if @waiting.has_ahead_of(id) {
+      (old @waiting).has_ahead_of(id)
+        or (old @slots[mailbox] is some(loaded) and loaded.message.id() < id)
+    }
+  }
 }
 
 // Begins to withdraw a mailbox's message, unless that has already begun.

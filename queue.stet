@@ -80,6 +80,10 @@ pub fn Queue.remove<n>(edit self, at: Size) -> Message {
   spec before = @messages()
   @size -= 1
   prove before == @messages() + [@items[@size]]
+  prove if at < @size {
+    is_permutation(@messages().with_item_at(at, @items[@size]) + [@items[at]], before)
+  }
+
   if at < @size { @replace(at, @items[@size]) } else { @items[at] }
 }
 

@@ -21,6 +21,12 @@ pub spec fn Report.copies(self, ticket: Ticket) -> Int {
   @receipts().count(receipt => receipt.ticket == ticket)
 }
 
+spec fn Report.has_all(self, earlier: Report) -> Bool {
+  every receipt: Receipt {
+    if earlier.receipts().has(receipt) { @receipts().has(receipt) }
+  }
+}
+
 // Whatever the driver no longer holds has been added to the report.
 spec fn is_balanced<n>(
   driver: Driver<n>,
@@ -38,6 +44,18 @@ spec fn Driver.loaded_count<n>(self) -> Int {
   Int(@slots[0] is not none) + Int(@slots[1] is not none) + Int(@slots[2] is not none)
 }
 
+spec fn Driver.has_waiting<n>(self, receipt: Receipt) -> Bool {
+  any message in @waiting.messages() {
+    message.ticket == receipt.ticket and message.frame == receipt.frame
+  }
+}
+
+spec fn Driver.holds_reading<n>(self, mailbox: Mailbox, id: Id) -> Bool {
+  @slots[mailbox] is some(loaded)
+    and loaded.message.kind == :reading
+    and loaded.message.frame.id == id
+}
+
 // Urgency.
 
 spec fn is_behind(slot: Loaded?, id: Id) -> Bool {
@@ -53,6 +71,22 @@ spec fn Driver.is_in_the_way<n>(self, mailbox: Mailbox) -> Bool {
 
 spec fn Driver.in_the_way_count<n>(self) -> Int {
   Int(@is_in_the_way(0)) + Int(@is_in_the_way(1)) + Int(@is_in_the_way(2))
+}
+
+// It's the least urgent of the messages that aren't being withdrawn.
+spec fn Driver.is_least_urgent<n>(self, mailbox: Mailbox) -> Bool {
+  @slots[mailbox] is some(loaded)
+    and every other in 0..mailbox_count { not is_behind(@slots[other], loaded.message.id()) }
+}
+
+// Just this mailbox has changed since `before`. It isn't in the way, and no other has come to be.
+spec fn Driver.moves_on<n>(self, mailbox: Mailbox, before: Driver<n>) -> Bool {
+  not @is_in_the_way(mailbox) and every other in 0..mailbox_count {
+    if other != mailbox {
+      @slots[other] == before.slots[other]
+        and (before.is_in_the_way(other) or not @is_in_the_way(other))
+    }
+  }
 }
 
 // A mailbox that's in the way may need a withdrawal and a load, and a free one just a load.
@@ -118,6 +152,46 @@ spec fn Driver.heeds_controller<n>(self, before: Driver<n>, report: Report) -> B
       (is_reported or not Controller.status(mailbox) returned :sent)
         and (has_finished(mailbox) or @slots[mailbox]?.message == loaded.message)
     }
+  }
+}
+
+// The controller has sent this mailbox's message, or has given back one that's no longer wanted.
+spec fn Driver.is_settled<n>(self, mailbox: Mailbox) -> Bool {
+  Controller.status(mailbox) returned :sent or @is_given_up(mailbox)
+}
+
+spec fn Driver.is_given_up<n>(self, mailbox: Mailbox) -> Bool {
+  @drop_reason(mailbox) is not none and Controller.status(mailbox) returned :withdrawn
+}
+
+spec fn Driver.settled_count<n>(self) -> Int {
+  Int(@is_settled(0)) + Int(@is_settled(1)) + Int(@is_settled(2))
+}
+
+// Each message that was given up has a receipt with the reason that it was marked with.
+spec fn Driver.reports_drops<n>(self, report: Report) -> Bool {
+  every mailbox in 0..mailbox_count {
+    if @slots[mailbox] is some(loaded) and loaded.drop_reason is some(reason) {
+      report.receipts().has(loaded.message.receipt(reason))
+        or not Controller.status(mailbox) returned :withdrawn
+    }
+  }
+}
+
+// The mailbox holds the same message as before, with the same reason to drop it, if any.
+spec fn Driver.has_kept<n>(self, mailbox: Mailbox, before: Driver<n>) -> Bool {
+  @slots[mailbox]?.message == before.slots[mailbox]?.message
+    and @drop_reason(mailbox) == before.drop_reason(mailbox)
+}
+
+spec fn Driver.drop_reason<n>(self, mailbox: Mailbox) -> Outcome? {
+  if @slots[mailbox] is some(loaded) { loaded.drop_reason } else { none }
+}
+
+// No message has been marked since `before`.
+spec fn Driver.marks_nothing<n>(self, before: Driver<n>) -> Bool {
+  every mailbox in 0..mailbox_count {
+    if @drop_reason(mailbox) is not none { @has_kept(mailbox, before) }
   }
 }
 
