@@ -203,6 +203,10 @@ pub fn Driver.service<n>(edit self, now: Duration) -> Report uses Controller {
   // A withdrawal counts as begun only if the controller was told.
   claim @has_told_controller(old self)
 
+  // It looks at every mailbox that's in use, and loads all that it can.
+  claim every mailbox in 0..mailbox_count { (old self).is_polled(mailbox) }
+  claim not @could_load() and @has_given_frames(old self)
+
   // With chatter in every mailbox, a withdrawal begins, unless one turns out to have finished.
   claim if (old self).in_the_way_count() == mailbox_count { has_made_way() }
 
@@ -252,6 +256,7 @@ fn Driver.clear_out<n>(edit self, edit report: Report) {
     @slots[mailbox] is none or @has_kept(mailbox, old self)
   }
 
+  claim every mailbox in 0..mailbox_count { (old self).is_polled(mailbox) }
   claim has_made_way() or self == old self
   claim controller_calls() <= 6
   claim comparisons() <= 3 * max_comparisons(n + mailbox_count)
@@ -269,6 +274,7 @@ fn Driver.clear_out<n>(edit self, edit report: Report) {
       @slots[other] is none or @has_kept(other, old self)
     }
 
+    invariant every done in 0..mailbox { (old self).is_polled(done) }
     invariant every later in mailbox..mailbox_count { @slots[later] == old @slots[later] }
     invariant controller_calls() <= 2 * mailbox
     invariant comparisons() <= mailbox * max_comparisons(n + mailbox_count)
@@ -297,6 +303,7 @@ fn Driver.refill<n>(edit self, edit report: Report) {
   claim @heeds_controller(old self, report)
   claim (old self).owns_all_finished()
   claim @marks_nothing(old self)
+  claim not @could_load() and @has_given_frames(old self)
   claim report.count == old report.count + (old self).settled_count()
   claim (old self).reports_drops(report)
   claim report.has_all(old report)
@@ -315,6 +322,7 @@ fn Driver.refill<n>(edit self, edit report: Report) {
     invariant @heeds_controller(old self, report)
     invariant (old self).owns_all_finished()
     invariant @marks_nothing(old self)
+    invariant @has_given_frames(old self)
     invariant report.count == old report.count + (old self).settled_count()
     invariant (old self).reports_drops(report)
 
@@ -341,13 +349,16 @@ fn Driver.refill<n>(edit self, edit report: Report) {
     }
   }
 
-  prove @in_the_way_count() == 0
+  prove @in_the_way_count() == 0 and @loaded_count() == mailbox_count
 }
 
 // Returns a free mailbox, if a message with this identifier may be loaded now. Controllers break
 // ties in their own ways, so the mailboxes never hold two messages with one identifier.
 fn Driver.mailbox_for<n>(self, id: Id) -> Mailbox? {
-  claim if result is some(mailbox) { @slots[mailbox] is none and not @has_loaded(id) }
+  claim match result {
+    some(mailbox) => @slots[mailbox] is none and not @has_loaded(id)
+    none => @loaded_count() == mailbox_count or @has_loaded(id)
+  }
 
   if @slots.any(slot => slot is some(loaded) and loaded.message.id() == id) { return none }
   try @slots.find_where(slot => slot is none)
@@ -384,6 +395,7 @@ fn Driver.load_first<n>(edit self, mailbox: Mailbox) {
 
   claim every ticket: Ticket { @copies(ticket) == (old self).copies(ticket) }
   claim @slots[mailbox] == Loaded { message: (old @waiting).messages()[0] }
+  claim Controller.load(mailbox, (old @waiting).messages()[0].frame) called
   claim @moves_on(mailbox, old self)
   claim @moves_left() < (old self).moves_left()
     and @in_the_way_count() <= (old self).in_the_way_count()

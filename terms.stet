@@ -105,6 +105,32 @@ spec fn Driver.none_overstays<n>(self) -> Bool {
   not @overstays(0) and not @overstays(1) and not @overstays(2)
 }
 
+// Keeping the mailboxes busy.
+
+// There's a mailbox for the most urgent waiting message, and no reason to keep it out.
+spec fn Driver.could_load<n>(self) -> Bool {
+  @waiting.messages().first() is some(next)
+    and @health.allows(next.frame.id)
+    and @loaded_count() < mailbox_count
+    and not @has_loaded(next.frame.id)
+}
+
+// Each message in a mailbox either has been pending there since `before`, or was given to the
+// controller for that mailbox.
+spec fn Driver.has_given_frames<n>(self, before: Driver<n>) -> Bool {
+  every mailbox in 0..mailbox_count {
+    if @slots[mailbox] is some(loaded) {
+      Controller.load(mailbox, loaded.message.frame) called
+        or (before.slots[mailbox]?.message == loaded.message and not has_finished(mailbox))
+    }
+  }
+}
+
+// The controller was asked about this mailbox, if it's in use here.
+spec fn Driver.is_polled<n>(self, mailbox: Mailbox) -> Bool {
+  @slots[mailbox] is none or Controller.status(mailbox) called
+}
+
 // Order.
 
 spec fn Driver.has_loaded<n>(self, id: Id) -> Bool {
