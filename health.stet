@@ -27,7 +27,7 @@ pub data Settings {
 }
 
 pub type Health {
-  settings: Settings,
+  pub readonly settings: Settings,
   last_errors: Errors = Errors {},
   paused_until: Duration? = none,
 

@@ -9,7 +9,7 @@ part terms
 
 must only panic explicitly
 
-import ./can { Controller, Frame, Id, Mailbox, mailbox_count }
+import ./can { Controller, Errors, Frame, Id, Mailbox, mailbox_count }
 import ./health { Health }
 import ./message as messages { Message, blank }
 import ./queue { Queue, comparisons, max_comparisons }
@@ -81,6 +81,7 @@ pub type Driver<n> {
 
 pub fn Driver.new<n>(settings: Settings) -> Driver<n> {
   require n > 0
+  claim result.health.settings == settings
 
   Driver { waiting: Queue.new(), health: Health(settings) }
 }
@@ -122,6 +123,8 @@ pub fn Driver.send<n>(edit self, frame: Frame, kind: Kind = :event) -> Accepted 
         == (old self).copies(ticket) + Int(result.ticket == ticket)
     }
   }
+
+  claim @health == old @health
 
   // In the mailboxes, it marks just the readings that it outdates.
   claim @has_same_mailboxes(old self)
@@ -169,6 +172,8 @@ pub fn Driver.cancel<n>(edit self, ticket: Ticket) -> Receipt? {
     receipt.ticket == ticket and receipt.outcome == :canceled and (old self).has_waiting(receipt)
   }
 
+  claim @health == old @health
+
   // In the mailboxes, it marks just this message.
   claim @has_same_mailboxes(old self)
   claim every mailbox in 0..mailbox_count {
@@ -206,6 +211,20 @@ pub fn Driver.service<n>(edit self, now: Duration) -> Report uses Controller {
   // It looks at every mailbox that's in use, and loads all that it can.
   claim every mailbox in 0..mailbox_count { (old self).is_polled(mailbox) }
   claim not @could_load() and @has_given_frames(old self)
+
+  // It withdraws nothing without a reason.
+  claim every mailbox in 0..mailbox_count {
+    (old self).has_to_yield(mailbox, @health) or not Controller.withdraw(mailbox) called
+  }
+
+  // Those claims take errors into account. On the wire, errors never hold back a critical message,
+  // and hold back others only while there's a time to wake at.
+  claim Controller.errors.calls.size == 1 and @health.settings == old @health.settings
+  claim every Controller.errors() returned errors {
+    every id: Id {
+      @health.allows(id) == not is_held_back(id, errors, @health.settings, result)
+    }
+  }
 
   // With chatter in every mailbox, a withdrawal begins, unless one turns out to have finished.
   claim if (old self).in_the_way_count() == mailbox_count { has_made_way() }
@@ -257,6 +276,16 @@ fn Driver.clear_out<n>(edit self, edit report: Report) {
   }
 
   claim every mailbox in 0..mailbox_count { (old self).is_polled(mailbox) }
+  claim every mailbox in 0..mailbox_count {
+    (old self).overstays(mailbox) or not Controller.withdraw(mailbox) called
+  }
+
+  claim every id: Id {
+    if @waiting.has_ahead_of(id) {
+      (old @waiting).has_ahead_of(id) or (old self).got_back_ahead_of(id)
+    }
+  }
+
   claim has_made_way() or self == old self
   claim controller_calls() <= 6
   claim comparisons() <= 3 * max_comparisons(n + mailbox_count)
@@ -275,6 +304,16 @@ fn Driver.clear_out<n>(edit self, edit report: Report) {
     }
 
     invariant every done in 0..mailbox { (old self).is_polled(done) }
+    invariant every other in 0..mailbox_count {
+      (old self).overstays(other) or not Controller.withdraw(other) called
+    }
+
+    invariant every id: Id {
+      if @waiting.has_ahead_of(id) {
+        (old @waiting).has_ahead_of(id) or (old self).got_back_ahead_of(id)
+      }
+    }
+
     invariant every later in mailbox..mailbox_count { @slots[later] == old @slots[later] }
     invariant controller_calls() <= 2 * mailbox
     invariant comparisons() <= mailbox * max_comparisons(n + mailbox_count)
@@ -304,6 +343,10 @@ fn Driver.refill<n>(edit self, edit report: Report) {
   claim (old self).owns_all_finished()
   claim @marks_nothing(old self)
   claim not @could_load() and @has_given_frames(old self)
+  claim every mailbox in 0..mailbox_count {
+    (old self).is_in_the_way(mailbox) or not Controller.withdraw(mailbox) called
+  }
+
   claim report.count == old report.count + (old self).settled_count()
   claim (old self).reports_drops(report)
   claim report.has_all(old report)
@@ -323,6 +366,11 @@ fn Driver.refill<n>(edit self, edit report: Report) {
     invariant (old self).owns_all_finished()
     invariant @marks_nothing(old self)
     invariant @has_given_frames(old self)
+    invariant every mailbox in 0..mailbox_count {
+      (old self).is_in_the_way(mailbox)
+        or not (@is_in_the_way(mailbox) or Controller.withdraw(mailbox) called)
+    }
+
     invariant report.count == old report.count + (old self).settled_count()
     invariant (old self).reports_drops(report)
 
@@ -415,7 +463,10 @@ fn Driver.swap_out<n>(edit self, mailbox: Mailbox, edit report: Report) {
     and @in_the_way_count() < (old self).in_the_way_count()
   claim report.count <= old report.count + 1
   claim Controller.withdraw(mailbox) called
-  claim every other in 0..mailbox_count { other == mailbox or not has_finished(other) }
+  claim every other in 0..mailbox_count {
+    other == mailbox or not (has_finished(other) or Controller.withdraw(other) called)
+  }
+
   claim (@slots[mailbox] is none) == has_finished(mailbox)
   claim @slots[mailbox] is none or (@has_kept(mailbox, old self) and @is_withdrawing(mailbox))
   claim @heeds_controller(old self, report) and (old self).reports_drops(report)

@@ -131,6 +131,34 @@ spec fn Driver.is_polled<n>(self, mailbox: Mailbox) -> Bool {
   @slots[mailbox] is none or Controller.status(mailbox) called
 }
 
+// What errors keep out of the mailboxes. This goes by the controller's word, the settings and the
+// report, so that `Health.allows` can be held to it.
+spec fn is_held_back(id: Id, errors: Errors, settings: Settings, report: Report) -> Bool {
+  errors.is_bus_off or (id > settings.last_critical and report.wake_at is not none)
+}
+
+// Reasons for a withdrawal.
+
+// The controller has given back a message that was in a mailbox here, and is more urgent than id.
+spec fn Driver.got_back_ahead_of<n>(self, id: Id) -> Bool {
+  @got_back(0, id) or @got_back(1, id) or @got_back(2, id)
+}
+
+spec fn Driver.got_back<n>(self, mailbox: Mailbox, id: Id) -> Bool {
+  @slots[mailbox] is some(loaded)
+    and loaded.message.frame.id < id
+    and Controller.status(mailbox) returned :withdrawn
+}
+
+// The message is unwanted or held back by errors, or a more urgent one needs to go first.
+spec fn Driver.has_to_yield<n>(self, mailbox: Mailbox, health: Health) -> Bool {
+  @slots[mailbox] is some(loaded)
+    and (loaded.drop_reason is not none
+      or not health.allows(loaded.message.frame.id)
+      or @waiting.has_ahead_of(loaded.message.frame.id)
+      or @got_back_ahead_of(loaded.message.frame.id))
+}
+
 // Order.
 
 spec fn Driver.has_loaded<n>(self, id: Id) -> Bool {
