@@ -78,3 +78,47 @@ fn Health.back_off(edit self, count: u8, now: Duration) {
   doublings = (Int(count) - warning_count) / counts_per_doubling
   @paused_until = max(@paused_until else now, now + @settings.pause * (1 << doublings))
 }
+
+// The rest of this file is for the claims on a service. Those that take `before` compare the state
+// that it leaves with the state that it found.
+
+pub spec fn Health.has_seen(self, errors: Errors, wake_at: Duration?) -> Bool {
+  @last_errors == errors and wake_at == if errors.is_bus_off { @restart_at } else { @paused_until }
+}
+
+// A pause needs a counter to climb to 96 or beyond, and is over within 16 times the setting.
+pub spec fn Health.pauses_no_longer_than_needed(self, before: Health, now: Duration) -> Bool {
+  if @paused_until is some(end) {
+    (before.paused_until == end and now < end)
+      or (@has_climbed(before) and end <= now + @settings.pause * 16)
+  }
+}
+
+// On the wire, such a climb always brings a pause, and none is cut short.
+pub spec fn Health.pauses_long_enough(self, before: Health, now: Duration) -> Bool {
+  end = @paused_until else now
+  if not @last_errors.is_bus_off {
+    (before.paused_until else now) <= end
+      and (now + @settings.pause <= end or not @has_climbed(before))
+  }
+}
+
+spec fn Health.has_climbed(self, before: Health) -> Bool {
+  @last_errors.transmit > max(before.last_errors.transmit, 95)
+    or @last_errors.receive > max(before.last_errors.receive, 95)
+}
+
+// A restart is planned just while the controller is off the wire, and is never put off.
+pub spec fn Health.plans_restart(self, before: Health, now: Duration) -> Bool {
+  match @restart_at {
+    none => not @last_errors.is_bus_off
+    some(time) => @last_errors.is_bus_off and match before.restart_at {
+      none => now + @settings.restart_delay <= time <= now + @settings.restart_delay * 16
+      some(planned) => time == if now < planned { planned } else { now + @settings.rejoin_poll }
+    }
+  }
+}
+
+pub spec fn Health.is_restart_due(self, before: Health, now: Duration) -> Bool {
+  @last_errors.is_bus_off and before.restart_at is some(planned) and planned <= now
+}

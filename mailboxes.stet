@@ -226,6 +226,17 @@ pub fn Driver.service<n>(edit self, now: Duration) -> Report uses Controller {
     }
   }
 
+  // That time is the end of a pause, or the time to restart a controller that's off the wire.
+  claim every Controller.errors() returned errors { @health.has_seen(errors, result.wake_at) }
+  claim @health.pauses_no_longer_than_needed(old @health, now)
+  claim @health.pauses_long_enough(old @health, now)
+  claim @health.plans_restart(old @health, now)
+
+  // The condition leaves out only the greatest Duration, where a delay can't be added.
+  claim if now < now + 1us {
+    Controller.restart.calls.size == Int(@health.is_restart_due(old @health, now))
+  }
+
   // With chatter in every mailbox, a withdrawal begins, unless one turns out to have finished.
   claim if (old self).in_the_way_count() == mailbox_count { has_made_way() }
 
