@@ -124,6 +124,12 @@ pub fn Driver.send<n>(edit self, frame: Frame, kind: Kind = :event) -> Accepted 
     }
   }
 
+  claim every held: Message {
+    if succeeds and @holds(held) {
+      (old self).holds(held) or held == Message { ticket: result.ticket, frame, kind }
+    }
+  }
+
   claim @health == old @health
 
   // In the mailboxes, it marks just the readings that it outdates.
@@ -181,6 +187,7 @@ pub fn Driver.cancel<n>(edit self, ticket: Ticket) -> Receipt? {
     @drop_reason(mailbox) == if is_canceled { :canceled } else { (old self).drop_reason(mailbox) }
   }
 
+  claim @alters_nothing(old self)
   claim every other: Ticket {
     @copies(other) + Int(result?.ticket == other) == (old self).copies(other)
   }
@@ -250,7 +257,8 @@ pub fn Driver.service<n>(edit self, now: Duration) -> Report uses Controller {
   claim result.receipts().size == (old self).settled_count()
   claim @marks_nothing(old self)
 
-  // Each message either gets one receipt or is still held.
+  // Each message either gets one receipt or is still held, unaltered.
+  claim @alters_nothing(old self)
   claim every ticket: Ticket {
     @copies(ticket) + result.copies(ticket) == (old self).copies(ticket)
   }
@@ -300,7 +308,7 @@ fn Driver.clear_out<n>(edit self, edit report: Report) {
   claim has_made_way() or self == old self
   claim controller_calls() <= 6
   claim comparisons() <= 3 * max_comparisons(n + mailbox_count)
-  claim is_balanced(self, report, old self, old report)
+  claim is_balanced(self, report, old self, old report) and @alters_nothing(old self)
 
   for mailbox in 0..mailbox_count {
     invariant report.count <= mailbox and report.count + @loaded_count() <= mailbox_count
@@ -330,6 +338,7 @@ fn Driver.clear_out<n>(edit self, edit report: Report) {
     invariant comparisons() <= mailbox * max_comparisons(n + mailbox_count)
     invariant has_made_way() or self == old self
     invariant is_balanced(self, report, old self, old report)
+    invariant @alters_nothing(old self)
 
     if @slots[mailbox] is some(loaded) and not @may_stay(loaded) { @withdraw(mailbox) }
     @collect(mailbox, edit report)
@@ -361,7 +370,7 @@ fn Driver.refill<n>(edit self, edit report: Report) {
   claim report.count == old report.count + (old self).settled_count()
   claim (old self).reports_drops(report)
   claim report.has_all(old report)
-  claim is_balanced(self, report, old self, old report)
+  claim is_balanced(self, report, old self, old report) and @alters_nothing(old self)
   claim every mailbox in 0..mailbox_count { not @is_in_the_way(mailbox) }
 
   // Each mailbox needs at most one withdrawal and one load.
@@ -373,6 +382,7 @@ fn Driver.refill<n>(edit self, edit report: Report) {
     }
 
     invariant is_balanced(self, report, old self, old report)
+    invariant @alters_nothing(old self)
     invariant @heeds_controller(old self, report)
     invariant (old self).owns_all_finished()
     invariant @marks_nothing(old self)
@@ -453,6 +463,7 @@ fn Driver.load_first<n>(edit self, mailbox: Mailbox) {
   }
 
   claim every ticket: Ticket { @copies(ticket) == (old self).copies(ticket) }
+  claim @alters_nothing(old self)
   claim @slots[mailbox] == Loaded { message: (old @waiting).messages()[0] }
   claim Controller.load(mailbox, (old @waiting).messages()[0].frame) called
   claim @moves_on(mailbox, old self)
@@ -483,7 +494,7 @@ fn Driver.swap_out<n>(edit self, mailbox: Mailbox, edit report: Report) {
   claim @heeds_controller(old self, report) and (old self).reports_drops(report)
   claim report.count == old report.count + Int((old self).is_settled(mailbox))
   claim report.has_all(old report)
-  claim is_balanced(self, report, old self, old report)
+  claim is_balanced(self, report, old self, old report) and @alters_nothing(old self)
   claim controller_calls() <= 2 and comparisons() <= max_comparisons(n + mailbox_count)
 
   @withdraw(mailbox)
@@ -503,6 +514,7 @@ fn Driver.swap_out<n>(edit self, mailbox: Mailbox, edit report: Report) {
 // Begins to withdraw a mailbox's message, unless that has already begun.
 fn Driver.withdraw<n>(edit self, mailbox: Mailbox) {
   claim every ticket: Ticket { @copies(ticket) == (old self).copies(ticket) }
+  claim @alters_nothing(old self)
 
   if edit @slots[mailbox] is some(loaded) and not loaded.is_withdrawing {
     loaded.is_withdrawing = true
@@ -515,7 +527,7 @@ fn Driver.withdraw<n>(edit self, mailbox: Mailbox) {
 fn Driver.collect<n>(edit self, mailbox: Mailbox, edit report: Report) {
   proved require @slots[mailbox] is none or report.count < mailbox_count
   claim report.count + @loaded_count() <= old report.count + (old self).loaded_count()
-  claim is_balanced(self, report, old self, old report)
+  claim is_balanced(self, report, old self, old report) and @alters_nothing(old self)
 
   loaded = @slots[mailbox] else return
   match Controller.status(mailbox) {

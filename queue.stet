@@ -56,6 +56,10 @@ pub fn Queue.push<n>(edit self, message: Message) {
     @copies(ticket) == (old self).copies(ticket) + Int(message.ticket == ticket)
   }
 
+  claim every other: Message {
+    if @holds(other) { (old self).holds(other) or other == message }
+  }
+
   claim every id: Id {
     @has_ahead_of(id) == ((old self).has_ahead_of(id) or message.id() < id)
   }
@@ -71,6 +75,11 @@ pub fn Queue.remove<n>(edit self, at: Size) -> Message {
   claim comparisons() <= max_comparisons(n)
   claim every ticket: Ticket {
     @copies(ticket) == (old self).copies(ticket) - Int(result.ticket == ticket)
+  }
+
+  claim (old self).holds(result)
+  claim every other: Message {
+    if @holds(other) { (old self).holds(other) }
   }
 
   claim every id: Id {
@@ -95,6 +104,10 @@ pub fn Queue.replace<n>(edit self, at: Size, message: Message) -> Message {
   claim every ticket: Ticket {
     @copies(ticket) + Int(result.ticket == ticket)
       == (old self).copies(ticket) + Int(message.ticket == ticket)
+  }
+
+  claim every other: Message {
+    if @holds(other) { (old self).holds(other) or other == message }
   }
 
   removed = @items[at]
@@ -167,6 +180,12 @@ pub spec fn Queue.copies<n>(self, ticket: Ticket) -> Int {
   opaque
 
   @messages().count(message => message.ticket == ticket)
+}
+
+pub spec fn Queue.holds<n>(self, message: Message) -> Bool {
+  opaque
+
+  @messages().has(message)
 }
 
 pub spec fn Queue.has_ahead_of<n>(self, id: Id) -> Bool {

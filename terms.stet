@@ -15,6 +15,23 @@ pub spec fn Driver.copies<n>(self, ticket: Ticket) -> Int {
     + Int(@slots[2]?.message.ticket == ticket)
 }
 
+// It's waiting or in a mailbox, with just this ticket, frame and kind.
+spec fn Driver.holds<n>(self, message: Message) -> Bool {
+  opaque
+
+  @waiting.holds(message)
+    or @slots[0]?.message == message
+    or @slots[1]?.message == message
+    or @slots[2]?.message == message
+}
+
+// Each message is just as it was.
+spec fn Driver.alters_nothing<n>(self, before: Driver<n>) -> Bool {
+  every message: Message {
+    if @holds(message) { before.holds(message) }
+  }
+}
+
 pub spec fn Report.copies(self, ticket: Ticket) -> Int {
   opaque
 
