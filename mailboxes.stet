@@ -108,6 +108,16 @@ pub fn Driver.send<n>(edit self, frame: Frame, kind: Kind = :event) -> Accepted 
     }
   }
 
+  // Only the least urgent message is evicted, and a reading always replaces one that's waiting.
+  claim if succeeds and result.dropped is some(receipt) and receipt.outcome == :evicted {
+    every other in (old @waiting).messages() { other.frame.id <= receipt.frame.id }
+  }
+
+  claim if kind == :reading
+      and any older in (old @waiting).messages() { is_reading(older, frame.id) } {
+    succeeds and result.dropped?.outcome == :replaced
+  }
+
   // It's queued under the next ticket, and nothing else is lost but what's reported as dropped.
   claim if succeeds {
     @waiting.messages().has(Message { ticket: result.ticket, frame, kind })
@@ -135,7 +145,7 @@ pub fn Driver.send<n>(edit self, frame: Frame, kind: Kind = :event) -> Accepted 
   // In the mailboxes, it marks just the readings that it outdates.
   claim @has_same_mailboxes(old self)
   claim every mailbox in 0..mailbox_count {
-    is_outdated = succeeds and kind == :reading and @holds_reading(mailbox, frame.id)
+    is_outdated = succeeds and kind == :reading and is_reading(@slots[mailbox]?.message, frame.id)
     @drop_reason(mailbox) == if is_outdated { :replaced } else { (old self).drop_reason(mailbox) }
   }
 

@@ -67,10 +67,8 @@ spec fn Driver.has_waiting<n>(self, receipt: Receipt) -> Bool {
   }
 }
 
-spec fn Driver.holds_reading<n>(self, mailbox: Mailbox, id: Id) -> Bool {
-  @slots[mailbox] is some(loaded)
-    and loaded.message.kind == :reading
-    and loaded.message.frame.id == id
+spec fn is_reading(message: Message?, id: Id) -> Bool {
+  message is some(held) and held.kind == :reading and held.frame.id == id
 }
 
 // Urgency.
