@@ -79,8 +79,12 @@ fn Health.back_off(edit self, count: u8, now: Duration) {
   @paused_until = max(@paused_until else now, now + @settings.pause * (1 << doublings))
 }
 
-// The rest of this file is for the claims on a service. Those that take `before` compare the state
-// that it leaves with the state that it found.
+// The rest of this file is for the driver's claims. Those that take `before` compare the state
+// that a service leaves with the state that it found.
+
+pub spec fn Health.is_untroubled(self) -> Bool {
+  @last_errors == Errors {} and @paused_until is none and @restart_at is none
+}
 
 pub spec fn Health.has_seen(self, errors: Errors, wake_at: Duration?) -> Bool {
   @last_errors == errors and wake_at == if errors.is_bus_off { @restart_at } else { @paused_until }

@@ -81,7 +81,7 @@ pub type Driver<n> {
 
 pub fn Driver.new<n>(settings: Settings) -> Driver<n> {
   require n > 0
-  claim result.health.settings == settings
+  claim result.health.settings == settings and result.health.is_untroubled()
 
   Driver { waiting: Queue.new(), health: Health(settings) }
 }
@@ -225,6 +225,9 @@ pub fn Driver.service<n>(edit self, now: Duration) -> Report uses Controller {
   // A withdrawal counts as begun only if the controller was told.
   claim @has_told_controller(old self)
 
+  // With chatter in every mailbox, a withdrawal begins, unless one turns out to have finished.
+  claim if (old self).in_the_way_count() == mailbox_count { has_made_way() }
+
   // It looks at every mailbox that's in use, and loads all that it can.
   claim every mailbox in 0..mailbox_count { (old self).is_polled(mailbox) }
   claim not @could_load() and @has_given_frames(old self)
@@ -234,8 +237,8 @@ pub fn Driver.service<n>(edit self, now: Duration) -> Report uses Controller {
     (old self).has_to_yield(mailbox, @health) or not Controller.withdraw(mailbox) called
   }
 
-  // Those claims take errors into account. On the wire, errors never hold back a critical message,
-  // and hold back others only while there's a time to wake at.
+  // The claims above excuse what errors hold back. On the wire that's never a critical message, and
+  // it's any other only while there's a time to wake at.
   claim Controller.errors.calls.size == 1 and @health.settings == old @health.settings
   claim every Controller.errors() returned errors {
     every id: Id {
@@ -254,15 +257,12 @@ pub fn Driver.service<n>(edit self, now: Duration) -> Report uses Controller {
     Controller.restart.calls.size == Int(@health.is_restart_due(old @health, now))
   }
 
-  // With chatter in every mailbox, a withdrawal begins, unless one turns out to have finished.
-  claim if (old self).in_the_way_count() == mailbox_count { has_made_way() }
-
   // A message leaves its mailbox only on the controller's word. One that was sent gets its receipt,
-  // even in the middle of a withdrawal, and so by the next claim it's no longer held.
+  // even in the middle of a withdrawal, and so by the count of tickets it's no longer held.
   claim @heeds_controller(old self, result)
 
-  // A receipt says `sent` only if the controller did, and `replaced` or `canceled` only of a
-  // message that `send` or `cancel` had marked so, and that the controller gave back.
+  // So does one that the controller gave back, if `send` or `cancel` had marked it. There are no
+  // other receipts, so one says `sent` only if the controller did.
   claim (old self).reports_drops(result)
   claim result.receipts().size == (old self).settled_count()
   claim @marks_nothing(old self)
@@ -351,7 +351,10 @@ fn Driver.clear_out<n>(edit self, edit report: Report) {
     invariant @alters_nothing(old self)
 
     if @slots[mailbox] is some(loaded) and not @may_stay(loaded) { @withdraw(mailbox) }
+    prove @has_kept(mailbox, old self) and not @overstays(mailbox) and report.count < mailbox_count
+    spec earlier = report
     @collect(mailbox, edit report)
+    prove report.count <= earlier.count + 1 and report.has_all(earlier)
   }
 }
 

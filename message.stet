@@ -35,5 +35,7 @@ pub fn Message.outdates(self, older: Message) -> Bool {
 }
 
 pub fn Message.receipt(self, outcome: Outcome) -> Receipt {
+  claim result.ticket == @ticket and result.frame == @frame and result.outcome == outcome
+
   Receipt { ticket: @ticket, frame: @frame, outcome }
 }
