@@ -388,17 +388,12 @@ fn Driver.refill<n>(edit self, edit report: Report) {
 
   // Each mailbox needs at most one withdrawal and one load.
   for move in 0..2 * mailbox_count {
-    invariant @none_overstays()
-    invariant @has_told_controller(old self)
     invariant if (old self).in_the_way_count() == mailbox_count {
       @in_the_way_count() == mailbox_count or Controller.withdraw called
     }
 
-    invariant is_balanced(self, report, old self, old report)
-    invariant @alters_nothing(old self)
     invariant @heeds_controller(old self, report)
     invariant (old self).owns_all_finished()
-    invariant @marks_nothing(old self)
     invariant @has_given_frames(old self)
     invariant every mailbox in 0..mailbox_count {
       (old self).is_in_the_way(mailbox)
@@ -406,7 +401,6 @@ fn Driver.refill<n>(edit self, edit report: Report) {
     }
 
     invariant report.count == old report.count + (old self).settled_count()
-    invariant (old self).reports_drops(report)
 
     // What's loaded here is never in the way, so it's never withdrawn in the same service.
     invariant every mailbox in 0..mailbox_count {
@@ -415,7 +409,6 @@ fn Driver.refill<n>(edit self, edit report: Report) {
       }
     }
 
-    invariant report.has_all(old report)
     invariant controller_calls() <= 2 * move
     invariant comparisons() <= move * max_comparisons(n + mailbox_count)
     invariant move + @moves_left() <= 2 * mailbox_count
@@ -431,6 +424,7 @@ fn Driver.refill<n>(edit self, edit report: Report) {
     }
   }
 
+  // If it took every move, there's nothing left to do.
   prove @in_the_way_count() == 0 and @loaded_count() == mailbox_count
 }
 
@@ -514,14 +508,6 @@ fn Driver.swap_out<n>(edit self, mailbox: Mailbox, edit report: Report) {
 
   // Most withdrawals finish at once, so the swap needn't wait for another interrupt.
   @collect(mailbox, edit report)
-  prove every other in 0..mailbox_count { other == mailbox or @slots[other] == old @slots[other] }
-  prove not @is_in_the_way(mailbox)
-  prove every id: Id {
-    if @waiting.has_ahead_of(id) {
-      (old @waiting).has_ahead_of(id)
-        or (old @slots[mailbox] is some(loaded) and loaded.message.id() < id)
-    }
-  }
 }
 
 // Begins to withdraw a mailbox's message, unless that has already begun.

@@ -21,6 +21,7 @@ pub fn Queue.messages<n>(self) -> [Message] { @items[..@size] }
 pub fn Queue.first<n>(self) -> Message? {
   claim every message in @messages() { result is some(first) and not message.goes_before(first) }
 
+  // No message goes before its parent, and so none goes before the root.
   prove every at in 0..@size { not @items[at].goes_before(@items[0]) } by {
     root_is_first(@messages(), at)
   }
