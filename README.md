@@ -54,18 +54,43 @@ For a real controller, provide the five operations of the `Controller` port in c
 | `rejoin_poll` | 1 ms | How often to look whether a restarted controller is back. |
 
 ## What's proved
-These hold whatever the controller answers. They're proved for several capacities, including 1, 32, 256 and 4096, and not for every n.
-- **Chatter gives way.** After a service, any message in a mailbox that's less urgent than a waiting one is being withdrawn. If all three were in the way, that service asked for a withdrawal, or found that one had already finished.
-- **Chatter can't fill the queue against you.** A message is refused only when n at least as urgent are waiting, and is evicted only for a more urgent one.
-- **A message that left is never queued again.** It stays in its mailbox until the controller says what happened. If that's "sent", even during a withdrawal, it gets that receipt and is gone from the driver.
-- **Messages that share an identifier reach the controller oldest first,** and one at a time.
-- **No message is lost or reported twice.** After each call, every message that the driver held either is still held, or has had one receipt.
-- **A service has a ceiling.** It ends, having made at most 20 calls to the controller, and at most 18 comparisons for each level of the heap, which is 108 for a `Driver<32>`.
+These hold whatever the controller answers, as long as it does answer. They're proved for several capacities, including 1, 32, 256 and 4096, and not for every n.
 
-No index or sum in the driver can go out of range, apart from its 63-bit count of tickets. That's checked at run time, as are the identifiers, payload sizes and delays that you pass in. The compiler checks that a `Driver<32>` on the simulated controller never allocates.
+**Urgency**
+- **The lower identifier is the more urgent,** in either format, and a standard one wins a tie with an extended one.
+- **Chatter gives way.** After a service, any message in a mailbox that's less urgent than a waiting one is being withdrawn. If all three were in the way, that service asked for a withdrawal, or found that one had already finished.
+- **Mailboxes don't stand empty.** A service leaves the next message waiting only if all three are in use, one holds the same identifier, or errors hold it back.
+- **Nothing is withdrawn without a reason.** It was replaced or canceled, errors hold it back, or a more urgent message was waiting.
+- **Chatter can't fill the queue against you.** A message is refused only when n at least as urgent are waiting. Only the least urgent is evicted, and only from a full queue for a more urgent one.
+- **Messages that share an identifier reach the controller oldest first,** and one at a time.
+
+**Results**
+- **A message that left is never queued again.** It stays in its mailbox until the controller says what happened, and every service asks. If that's "sent", even during a withdrawal, it gets that receipt and is gone from the driver.
+- **A receipt says `sent` only if the controller did.** It says `canceled` only of a message that you canceled, and `replaced` only of a reading after which another with its identifier was accepted. Such a message was still waiting, or the controller gave it back.
+- **Replacing and canceling take effect.** A waiting message gets its receipt at once. One in a mailbox is asked for at the next service, and gets its receipt if it comes back.
+- **No message is lost, altered or reported twice.** After each call, every message that the driver held either is still held as it was, or has had one receipt.
+
+**Errors**
+- **A critical message is never paused.** Errors hold it back only while the controller says that it's off the wire.
+- **Other messages pause when an error counter climbs to 96 or beyond,** and at no other time on the wire. The pause ends between 1 and 16 times `pause` after the last such climb, and the report's `wake_at` says when.
+- **A controller that's forced off is restarted.** The service that finds it off gives a `wake_at` between 1 and 16 times `restart_delay` later. If it's still off, the first service from then on restarts it, and that's repeated after each `rejoin_poll`.
+
+**Work**
+- **A service ends, having made at most 20 calls to the controller,** and at most 18 comparisons for each level of the heap, which is 108 for a `Driver<32>`. Other work isn't counted.
+- The compiler checks that a service never calls `Queue.messages` or `Queue.find_last`, which are how the driver searches its queue, and that a `Driver<32>` on the simulated controller never allocates.
+
+No index or sum in the driver can go out of range, apart from its 63-bit count of tickets. That's checked at run time, as are the identifiers, payload sizes and delays that you pass in.
 
 ## What's only tested
-That every message does get its result in the end, that only a message that left is called `sent`, which of two identifiers is more urgent, replacing readings, canceling, backing off, recovering, and the simulator. Random rides compare the driver with a plain model and with what crossed the wire, while the bus moves between any two register accesses.
+The proofs are about one call at a time, and stop at the `Controller` port. So these are only tested:
+- That every message does get its result in the end, and that the driver does get back on the wire, if it's serviced only at interrupts and when it asks.
+- That what crosses the wire agrees with the receipts, and is in the right order.
+- The exact doubling of pauses and restart delays, and that a sent message resets the restart delay.
+- Which of several equally urgent messages is evicted, and which of several mailboxes is withdrawn first.
+- That a service doesn't search the queue in some other way. test/ceiling.stet checks that the slowest of 2,000 random services of a `Driver<65536>` takes at most a quarter as long as one search.
+- The simulator.
+
+Random rides compare the driver with a plain model and with what crossed the wire, while the bus moves between any two register accesses. The model judges each load, withdrawal, restart and `wake_at`, in noise too. The rides use random settings, and capacities of 1, 6 and 32.
 
 It hasn't run on hardware. The simulator works in whole frames, and all nodes agree on whether one arrived. On a real CAN bus, an error in a frame's last bit can make the controller repeat one that a receiver has already accepted.
 
