@@ -54,6 +54,33 @@ test "outages with a message sent in between are all short" {
   }
 }
 
+test "an outage is short if a message left before it, even when one service finds both" {
+  var rig = Rig {}
+  rig.send([brake, frame(0x020)])
+  for _ in 0..4 {
+    rig.bus.add_noise(6ms)
+    rig.run(6ms)
+    while rig.is_bus_off() { rig.run(100us) }
+  }
+
+  // The first message leaves, and the second forces the controller off, before the next service.
+  rig.service()
+  rig.coast(130us)
+  rig.bus.add_noise(5ms)
+  rig.coast(5ms)
+  rig.service()
+  expect rig.is_bus_off() and rig.outcomes(brake) == [:sent]
+  expect rig.wake_at == rig.bus.now + 10ms
+
+  // Nothing is sent before the next outage, so that one is twice as long.
+  while rig.is_bus_off() { rig.run(100us) }
+  rig.service()
+  rig.bus.add_noise(5ms)
+  rig.coast(5ms)
+  rig.service()
+  expect rig.wake_at == rig.bus.now + 20ms
+}
+
 test "a message that the controller drops by itself is loaded again" {
   var rig = Rig {}
   rig.send([brake])
