@@ -83,7 +83,10 @@ fn Health.back_off(edit self, count: u8, now: Duration) {
 // that a service leaves with the state that it found.
 
 pub spec fn Health.is_untroubled(self) -> Bool {
-  @last_errors == Errors {} and @paused_until is none and @restart_at is none
+  @last_errors == Errors {}
+    and @paused_until is none
+    and @restart_at is none
+    and @restart_doublings == 0
 }
 
 pub spec fn Health.has_seen(self, errors: Errors, wake_at: Duration?) -> Bool {
@@ -120,6 +123,19 @@ pub spec fn Health.plans_restart(self, before: Health, now: Duration) -> Bool {
       none => now + @settings.restart_delay <= time <= now + @settings.restart_delay * 16
       some(planned) => time == if now < planned { planned } else { now + @settings.rejoin_poll }
     }
+  }
+}
+
+// An outage lasts as long as the setting, doubled for each one before it since a message was sent,
+// up to four. Nothing leaves during an outage, so a message that's reported with one came before
+// it.
+pub spec fn Health.counts_outages(self, before: Health, now: Duration, has_sent: Bool) -> Bool {
+  earlier = if has_sent { 0 } else { before.restart_doublings }
+  if @last_errors.is_bus_off and before.restart_at is none {
+    @restart_at == now + @settings.restart_delay * (1 << earlier)
+      and @restart_doublings == min(earlier + 1, 4)
+  } else {
+    @restart_doublings == earlier
   }
 }
 

@@ -251,6 +251,7 @@ pub fn Driver.service<n>(edit self, now: Duration) -> Report uses Controller {
   claim @health.pauses_no_longer_than_needed(old @health, now)
   claim @health.pauses_long_enough(old @health, now)
   claim @health.plans_restart(old @health, now)
+  claim @health.counts_outages(old @health, now, result.receipts().any(is_sent))
 
   // The condition leaves out only the greatest Duration, where a delay can't be added.
   claim if now < now + 1us {

@@ -71,6 +71,8 @@ spec fn is_reading(message: Message?, id: Id) -> Bool {
   message is some(held) and held.kind == :reading and held.frame.id == id
 }
 
+spec fn is_sent(receipt: Receipt) -> Bool { receipt.outcome == :sent }
+
 // Urgency.
 
 spec fn is_behind(slot: Loaded?, id: Id) -> Bool {

@@ -1,5 +1,6 @@
 // A plain version of backing off and recovering, written from the table of settings in README.md.
-// It's told what the driver learns from the controller, and calls none of the driver's code.
+// It's told what the controller says of errors and what has crossed the wire, and calls none of the
+// driver's code.
 import ../can { Errors, Id }
 import ../mailboxes { Settings }
 
@@ -9,6 +10,7 @@ pub type ErrorModel {
   errors: Errors = Errors {},
   has_read_errors: Bool = false,
   pause_ends: List<Duration> = [],
+  last_sent: Size? = none,
   outages_since_sent: Int = 0,
   next_restart: Duration = 0s,
 }
@@ -37,6 +39,13 @@ pub fn ErrorModel.see_service_start(edit self, now: Duration) {
   @has_read_errors = false
 }
 
+// Takes the position of this node's last frame among those delivered. A message counts as sent from
+// the moment that it leaves, whenever the driver comes to hear of it.
+pub fn ErrorModel.see_wire(edit self, last_sent: Size?) {
+  if last_sent != @last_sent { @outages_since_sent = 0 }
+  @last_sent = last_sent
+}
+
 pub fn ErrorModel.see_errors(edit self, errors: Errors) {
   for (before, count) in [(@errors.transmit, errors.transmit), (@errors.receive, errors.receive)] {
     if count > before {
@@ -60,8 +69,6 @@ pub fn ErrorModel.see_restart(edit self) {
   expect @has_read_errors and @errors.is_bus_off and @next_restart <= @now
   @next_restart = @now + @settings.rejoin_poll
 }
-
-pub fn ErrorModel.see_sent(edit self) { @outages_since_sent = 0 }
 
 pub fn ErrorModel.see_service_end(self, wake_at: Duration?) {
   expect @has_read_errors

@@ -101,10 +101,7 @@ pub fn Model.see_status(edit self, mailbox: Mailbox, status: MailboxStatus) {
   entry = @in_mailbox(mailbox)
   match (status, entry.drop_reason) {
     (:pending, _) => {}
-    (:sent, _) => {
-      @finish(entry, :sent)
-      @errors.see_sent()
-    }
+    (:sent, _) => @finish(entry, :sent)
     (:withdrawn, some(reason)) => @finish(entry, reason)
     (:withdrawn, none) => @in_mailbox(mailbox) = Entry {
       ..entry,

@@ -85,6 +85,7 @@ Awkward is Controller {
   fn errors(edit self) -> Errors {
     @before_access()
     errors = with Controller = edit @bus { Controller.errors() }
+    @model.errors.see_wire(@bus.delivered.find_last_where(sent => sent.sender != :other_node))
     @model.errors.see_errors(errors)
     errors
   }
@@ -105,6 +106,11 @@ type Ride<n> {
 
   // For each ticket, the time of the first service after it was accepted.
   serviced_at: List<Duration> = [],
+}
+
+fn Ride.new<n>(settings: Settings, conditions: Conditions, seed: u32) -> Ride<n> {
+  world = Awkward { conditions, rng: random.stream(seed, 1), model: Model(n, settings) }
+  Ride { driver: Driver<n>(settings), world }
 }
 
 // Each frame carries its ticket, so that the wire shows which message it was.
@@ -164,9 +170,7 @@ fn checked_ride<n>(
   seed: u32,
   step_count: Int,
 ) -> Ride<n> {
-  var rng = random.stream(seed, 0)
-  world = Awkward { conditions, rng: random.stream(seed, 1), model: Model(n, settings) }
-  var ride = Ride { driver: Driver<n>(settings), world }
+  var rng = random.stream(seed, 0), ride = Ride<n>(settings, conditions, seed)
   for _ in 0..step_count { ride.take_step(edit rng) }
   ride.finish()
 
@@ -230,6 +234,29 @@ test "no frame starts while a more urgent one that a service has seen is still t
     for earlier in wire[..at] {
       expect earlier.frame.id <= urgent.frame.id or earlier.start < ride.serviced_at[ticket]
     }
+  }
+}
+
+// The rides above seldom have two outages in a row, or a whole one between two services.
+test "the rules hold through one outage after another" (conditions: Conditions, seed: u32) {
+  var rng = random.stream(seed, 0), ride = Ride<6>(random_settings(seed), conditions, seed)
+  for _ in 0..30 {
+    ride.send(ids[rng.below(ids.size)], :event)
+    ride.service()
+
+    // Up to two frames leave, and then there's enough noise to force the controller off.
+    ride.world.pass(1us * rng.below(400))
+    if rng.chance(0.3) { ride.service() }
+    ride.world.bus.add_noise(8ms)
+    ride.world.pass(8ms)
+
+    // The first service plans a restart, the second makes it, and then the controller rejoins.
+    for _ in 0..2 {
+      ride.service()
+      if ride.wake_at is some(time) { ride.world.pass(time - ride.world.bus.now) }
+    }
+
+    ride.world.pass(3ms)
   }
 }
 
