@@ -21,5 +21,5 @@
 - If a message in a mailbox is both replaced and canceled, its receipt gives the later reason.
 - A counter that's high but not climbing starts no pause.
 - A shorter pause doesn't cut a longer one short, but being forced off the wire ends one.
-- The driver knows only what a service sees. If the controller rejoins and is forced off again between two services, that's still one outage. A sent message resets the restart delay once it has been reported.
+- The driver knows only what a service sees. If the controller rejoins and is forced off again between two services, that's still one outage.
 - Messages are still accepted while the controller is off the wire.

@@ -73,7 +73,7 @@ These hold whatever the controller answers, as long as it does answer. They're p
 **Errors**
 - **A critical message is never paused.** Errors hold it back only while the controller says that it's off the wire.
 - **Other messages pause when an error counter climbs to 96 or beyond,** and at no other time on the wire. The pause ends between 1 and 16 times `pause` after the last such climb, and the report's `wake_at` says when.
-- **A controller that's forced off is restarted.** The service that finds it off gives a `wake_at` between 1 and 16 times `restart_delay` later. If it's still off, the first service from then on restarts it, and that's repeated after each `rejoin_poll`.
+- **A controller that's forced off is restarted.** The service that finds it off gives a `wake_at` that's `restart_delay` later, doubled for each outage that was found since a message was last sent, up to 16 times as long. If it's still off, the first service from then on restarts it, and that's repeated after each `rejoin_poll`.
 
 **Work**
 - **A service ends, having made at most 20 calls to the controller,** and at most 18 comparisons for each level of the heap, which is 108 for a `Driver<32>`. Other work isn't counted.
@@ -85,7 +85,7 @@ No index or sum in the driver can go out of range, apart from its 63-bit count o
 The proofs are about one call at a time, and stop at the `Controller` port. So these are only tested:
 - That every message does get its result in the end, and that the driver does get back on the wire, if it's serviced only at interrupts and when it asks.
 - That what crosses the wire agrees with the receipts, and is in the right order.
-- The exact doubling of pauses and restart delays, and that a sent message resets the restart delay.
+- The exact doubling of pauses, and that an outage ends one.
 - Which of several equally urgent messages is evicted, and which of several mailboxes is withdrawn first.
 - That a service doesn't search the queue in some other way. test/ceiling.stet checks that the slowest of 2,000 random services of a `Driver<65536>` takes at most a quarter as long as one search.
 - The simulator.

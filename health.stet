@@ -53,8 +53,17 @@ pub fn Health.update(edit self, errors: Errors, now: Duration) {
   if errors.transmit > @last_errors.transmit { @back_off(errors.transmit, now) }
   if errors.receive > @last_errors.receive { @back_off(errors.receive, now) }
   @last_errors = errors
+}
 
-  if not errors.is_bus_off { @restart_at = none } else if @restart_at is none { @begin_outage(now) }
+// Call this after each update, once it's known whether a message has been sent since the last one.
+// Nothing leaves during an outage, so such a message came before any that has just been found.
+pub fn Health.plan_restart(edit self, now: Duration, has_sent: Bool) {
+  if has_sent { @restart_doublings = 0 }
+  if not @last_errors.is_bus_off {
+    @restart_at = none
+  } else if @restart_at is none {
+    @begin_outage(now)
+  }
 }
 
 // Returns true if it's time to restart the controller, which the caller then has to do. That's
@@ -64,8 +73,6 @@ pub fn Health.take_restart(edit self, now: Duration) -> Bool {
   if is_due { @restart_at = now + @settings.rejoin_poll }
   is_due
 }
-
-pub fn Health.note_sent(edit self) { @restart_doublings = 0 }
 
 fn Health.begin_outage(edit self, now: Duration) {
   @paused_until = none

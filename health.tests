@@ -1,8 +1,14 @@
 const settings = Settings { last_critical: Id.standard(0x0ff) }
 
+// Tells it what a service would.
+fn Health.see(edit self, errors: Errors, now: Duration, has_sent: Bool = false) {
+  @update(errors, now)
+  @plan_restart(now, has_sent)
+}
+
 fn pause_after(before: Errors, after: Errors) -> Duration? {
   var health = Health { settings, last_errors: before }
-  health.update(after, 0s)
+  health.see(after, 0s)
   health.wake_at()
 }
 
@@ -20,11 +26,11 @@ test pause_after {
 test "a pause ends on time, and doesn't apply to critical identifiers" {
   var health = Health(settings)
   for now in [5ms, 5999us] {
-    health.update(Errors { transmit: 96 }, now)
+    health.see(Errors { transmit: 96 }, now)
     expect health.allows(Id.standard(0x0ff)) and not health.allows(Id.standard(0x100))
   }
 
-  health.update(Errors { transmit: 96 }, 6ms)
+  health.see(Errors { transmit: 96 }, 6ms)
   expect health.allows(Id.standard(0x100)) and health.wake_at() is none
 }
 
@@ -34,27 +40,27 @@ test "nothing is allowed off the wire, and restarts begin after the delay" {
   var health = Health(settings), restarts = List<Duration>()
   for tick in 0..25 {
     now = 500us * tick
-    health.update(off, now)
+    health.see(off, now)
     if health.take_restart(now) { restarts.push(now) }
     expect not health.allows(Id.standard(0)) and health.wake_at() is some(time) and time > now
   }
 
   expect restarts == [10ms, 11ms, 12ms]
-  health.update(Errors {}, 13ms)
+  health.see(Errors {}, 13ms)
   expect health.allows(Id.standard(0x7ff)) and health.wake_at() is none
 }
 
 fn Health.outage_delay(edit self) -> Duration? {
-  @update(off, 0s)
+  @see(off, 0s)
   delay = @wake_at()
-  @update(Errors {}, 0s)
+  @see(Errors {}, 0s)
   delay
 }
 
 test "repeated outages wait longer, until a message gets through" {
   var health = Health(settings)
   for delay in [10ms, 20ms, 40ms, 80ms, 160ms, 160ms] { expect health.outage_delay() == delay }
-  health.note_sent()
+  health.see(Errors {}, 0s, has_sent: true)
   expect health.outage_delay() == 10ms
 }
 
@@ -69,13 +75,13 @@ const custom = Settings {
 test "a pause is as long as the settings say" {
   (count, length) = each((u8(96), 700us), (u8(128), 1400us), (u8(255), 11_200us))
   var health = Health(custom)
-  health.update(each(Errors { transmit: count }, Errors { receive: count }), 1s)
+  health.see(each(Errors { transmit: count }, Errors { receive: count }), 1s)
   expect health.wake_at() == 1s + length
 }
 
 test "the settings say which identifiers are critical" {
   var health = Health(custom)
-  health.update(Errors { transmit: 96 }, 0s)
+  health.see(Errors { transmit: 96 }, 0s)
   expect health.allows(Id.extended(0x123_4567)) and not health.allows(Id.extended(0x123_4568))
   expect health.allows(Id.standard(0x048)) and not health.allows(Id.standard(0x049))
 }
@@ -84,7 +90,7 @@ test "the settings say when to restart, and how often to look again" {
   var health = Health(custom), restarts = List<Duration>()
   for tick in 0..=70 {
     now = 50us * tick
-    health.update(off, now)
+    health.see(off, now)
     if health.take_restart(now) { restarts.push(now) }
   }
 
@@ -98,15 +104,15 @@ test "repeated outages double the delay that the settings give" {
 
 test "a shorter pause doesn't cut a longer one short" {
   var health = Health(settings)
-  health.update(Errors { transmit: 224 }, 0s)
-  health.update(Errors { transmit: 224, receive: 96 }, 1ms)
+  health.see(Errors { transmit: 224 }, 0s)
+  health.see(Errors { transmit: 224, receive: 96 }, 1ms)
   expect health.wake_at() == 16ms
 }
 
 test "an outage ends a pause" {
   var health = Health(Settings { ..settings, pause: 1s })
-  health.update(Errors { transmit: 240 }, 0s)
-  health.update(off, 1ms)
-  health.update(Errors {}, 15ms)
+  health.see(Errors { transmit: 240 }, 0s)
+  health.see(off, 1ms)
+  health.see(Errors {}, 15ms)
   expect health.allows(Id.standard(0x7ff)) and health.wake_at() is none
 }

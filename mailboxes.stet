@@ -34,7 +34,7 @@ Full is Shown {
 // What one service found.
 pub type Report {
   // The time by which the driver needs another service, even if there's no interrupt.
-  pub readonly wake_at: Duration?,
+  pub readonly wake_at: Duration? = none,
 
   items: [Receipt; mailbox_count] = [blank.receipt(:sent); mailbox_count],
   count: Size = 0,
@@ -285,11 +285,14 @@ pub fn Driver.service<n>(edit self, now: Duration) -> Report uses Controller {
   claim comparisons() <= 9 * max_comparisons(n + mailbox_count)
 
   @health.update(Controller.errors(), now)
-  if @health.take_restart(now) { Controller.restart() }
 
-  var report = Report { wake_at: @health.wake_at() }
+  var report = Report {}
   @clear_out(edit report)
   @refill(edit report)
+
+  @health.plan_restart(now, has_sent: report.receipts().any(receipt => receipt.outcome == :sent))
+  if @health.take_restart(now) { Controller.restart() }
+  report.wake_at = @health.wake_at()
   report
 }
 
@@ -532,10 +535,7 @@ fn Driver.collect<n>(edit self, mailbox: Mailbox, edit report: Report) {
   loaded = @slots[mailbox] else return
   match Controller.status(mailbox) {
     :pending => return
-    :sent => {
-      report.add(loaded.message.receipt(:sent))
-      @health.note_sent()
-    }
+    :sent => report.add(loaded.message.receipt(:sent))
     :withdrawn => match loaded.drop_reason {
       some(reason) => report.add(loaded.message.receipt(reason))
       none => @waiting.push(loaded.message)
