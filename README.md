@@ -69,6 +69,7 @@ These hold whatever the controller answers, as long as it does answer. They're p
 - **A receipt says `sent` only if the controller did.** It says `canceled` only of a message that you canceled, and `replaced` only of a reading after which another with its identifier was accepted. Such a message was still waiting, or the controller gave it back.
 - **Replacing and canceling take effect.** A waiting message gets its receipt at once. One in a mailbox is asked for at the next service, and gets its receipt if it comes back.
 - **No message is lost, altered or reported twice.** After each call, every message that the driver held either is still held as it was, or has had one receipt.
+- **A frame reads back as you built it,** with the same number, format and payload.
 
 **Errors**
 - **A critical message is never paused.** Errors hold it back only while the controller says that it's off the wire.

@@ -20,9 +20,15 @@ Id is Ordered
 
 const extended_flag = 1 << 18
 
-pub fn Id.standard(number: StandardNumber) -> Id { Id { bits: u32(number << 19) } }
+pub fn Id.standard(number: StandardNumber) -> Id {
+  claim result.number() == number and not result.is_extended()
+
+  Id { bits: u32(number << 19) }
+}
 
 pub fn Id.extended(number: ExtendedNumber) -> Id {
+  claim result.number() == number and result.is_extended()
+
   Id { bits: u32(((number >> 18) << 19) + extended_flag + number % extended_flag) }
 }
 
