@@ -43,7 +43,9 @@ That prints `0x400 replaced`, `0x010 sent` and `0x400 sent`. For a longer ride, 
 
 Every accepted message gets one receipt: `sent`, `replaced`, `evicted` or `canceled`. It's returned by the call that settled it, so look at what `send` and `cancel` return as well as at each report.
 
-For a real controller, provide the five operations of the `Controller` port in can.stet. Calls on one driver mustn't overlap, so mask the interrupt around those that you make outside its handler.
+For a real controller, provide the five operations of the `Controller` port in can.stet. It needs an interrupt when a frame has left, when a withdrawal finishes, and at each error. If it lacks one of those, also call `service` from a timer. Otherwise your brake can wait for ever on a withdrawal that the driver never hears the end of.
+
+Calls on one driver mustn't overlap, so mask the interrupt around those that you make outside its handler.
 
 ### Errors
 | Setting | Default | Meaning |
