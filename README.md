@@ -59,7 +59,7 @@ Calls on one driver mustn't overlap, so mask the interrupt around those that you
 These hold whatever the controller answers, as long as it does answer. They're proved for several capacities, including 1, 32, 256 and 4096, and not for every n.
 
 **Urgency**
-- **The lower identifier is the more urgent,** in either format, and a standard one wins a tie with an extended one.
+- **The lower of two identifiers in one format is the more urgent.** Between formats, only the top 11 of an extended identifier's 29 bits count, and the standard one wins a tie. That's how CAN does it, so `Id.extended(0x400)` outranks a brake at `Id.standard(0x010)`. `last_critical` is compared in the same way.
 - **Chatter gives way.** After a service, any message in a mailbox that's less urgent than a waiting one is being withdrawn. If all three were in the way, that service asked for a withdrawal, or found that one had already finished.
 - **Mailboxes don't stand empty.** A service leaves the next message waiting only if all three are in use, one holds the same identifier, or errors hold it back.
 - **Nothing is withdrawn without a reason.** It was replaced or canceled, errors hold it back, or a more urgent message was waiting.
@@ -79,7 +79,7 @@ These hold whatever the controller answers, as long as it does answer. They're p
 - **A controller that's forced off is restarted.** The service that finds it off gives a `wake_at` that's `restart_delay` later, doubled for each outage that was found since a message was last sent, up to 16 times as long. If it's still off, the first service from then on restarts it, and that's repeated after each `rejoin_poll`.
 
 **Work**
-- **A service ends, having made at most 20 calls to the controller,** and at most 18 comparisons for each level of the heap, which is 108 for a `Driver<32>`. Other work isn't counted.
+- **A service ends, having made at most 20 calls to the controller,** and at most 18 comparisons for each level of the heap, which is 108 for a `Driver<32>`. Other work isn't counted, and no limit is proved for `send` or `cancel`, which may search the whole queue.
 - The compiler checks that a service never calls `Queue.messages` or `Queue.find_last`, which are how the driver searches its queue, and that a `Driver<32>` on the simulated controller never allocates.
 
 No index or sum in the driver can go out of range, apart from its 63-bit count of tickets. That's checked at run time, as are the identifiers, payload sizes and delays that you pass in.
