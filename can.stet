@@ -86,8 +86,8 @@ pub data Errors { transmit: u8 = 0, receive: u8 = 0, is_bus_off: Bool = false }
 // The controller's registers. The bus doesn't stop for the driver, so anything may happen on it
 // between two of these calls.
 //
-// The driver doesn't poll. It has to be serviced when a frame has left, when a withdrawal finishes,
-// and at each error, so the controller needs an interrupt for each.
+// The driver sets no timer to watch its mailboxes. It has to be serviced when a frame has left,
+// when a withdrawal finishes and at each error, so the controller needs an interrupt for each.
 pub port Controller {
   // Puts a frame in a mailbox that isn't pending. The controller then tries to send it, again and
   // again, whenever it's on the wire.

@@ -134,8 +134,7 @@ pub spec fn Health.plans_restart(self, before: Health, now: Duration) -> Bool {
 }
 
 // An outage lasts as long as the setting, doubled for each one before it since a message was sent,
-// up to four. Nothing leaves during an outage, so a message that's reported with one came before
-// it.
+// up to four. Nothing leaves during an outage, so a message reported with one came before it.
 pub spec fn Health.counts_outages(self, before: Health, now: Duration, has_sent: Bool) -> Bool {
   earlier = if has_sent { 0 } else { before.restart_doublings }
   if @last_errors.is_bus_off and before.restart_at is none {
