@@ -18,7 +18,7 @@ pub type Outcome =
 // A message's result.
 pub data Receipt { ticket: Ticket, frame: Frame, outcome: Outcome }
 
-pub data Message { ticket: Ticket, frame: Frame, kind: Kind = :event }
+pub data Message { ticket: Ticket, frame: Frame, kind: Kind = :event, deadline: Duration? = none }
 
 // Fills the unused part of an array.
 pub const blank = Message { ticket: Ticket(0), frame: Frame(Id.standard(0), []) }
@@ -33,6 +33,10 @@ pub fn Message.goes_before(self, other: Message) -> Bool {
 pub fn Message.outdates(self, older: Message) -> Bool {
   @id() == older.id() and @kind == :reading and older.kind == :reading
 }
+
+pub fn Message.is_overdue(self, now: Duration) -> Bool { is_due(@deadline, now) }
+
+pub fn is_due(deadline: Duration?, now: Duration) -> Bool { deadline is some(time) and time <= now }
 
 pub fn Message.receipt(self, outcome: Outcome) -> Receipt {
   claim result.ticket == @ticket and result.frame == @frame and result.outcome == outcome

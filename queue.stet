@@ -2,15 +2,22 @@
 // standard Heap may allocate, and can't remove an item from its middle.
 
 import ./can { Id }
+import ./deadlines
 import ./message { Message, Ticket, blank }
 
-pub type Queue<n> { items: [Message; n], pub readonly size: Size } where size <= n
+pub type Queue<n> {
+  items: [Message; n],
+  pub readonly size: Size,
+
+  // The earliest deadline at or below each position.
+  earliest: [Duration?; n],
+} where size <= n
   claim is_ordered(@items[..@size])
 
 pub fn Queue.new<n>() -> Queue<n> {
   claim result.size == 0
 
-  Queue { items: [blank; n], size: 0 }
+  Queue { items: [blank; n], size: 0, earliest: [none; n] }
 }
 
 // The messages in no useful order. Other methods take and return positions in this slice. It's for
@@ -48,6 +55,13 @@ pub fn Queue.find_last<n>(self) -> Size {
   last
 }
 
+pub fn Queue.earliest_deadline<n>(self) -> Duration? { @earliest[0] }
+
+// The position of an overdue message, if there is one. It's 0 if the first message is overdue.
+pub fn Queue.find_overdue<n>(self, now: Duration) -> Size? {
+  deadlines.find_overdue(@earliest, @items[..@size], now)
+}
+
 pub fn Queue.push<n>(edit self, message: Message) {
   require @size < n
   claim @size == old @size + 1
@@ -67,6 +81,7 @@ pub fn Queue.push<n>(edit self, message: Message) {
 
   @size += 1
   sift_up(edit @items[..@size], @size - 1, message)
+  deadlines.refresh(edit @earliest, @items[..@size], @size - 1, message.deadline)
 }
 
 pub fn Queue.remove<n>(edit self, at: Size) -> Message {
@@ -89,6 +104,7 @@ pub fn Queue.remove<n>(edit self, at: Size) -> Message {
 
   spec before = @messages()
   @size -= 1
+  deadlines.refresh(edit @earliest, @items[..@size], @size, added: none)
   prove before == @messages() + [@items[@size]]
   prove if at < @size {
     is_permutation(@messages().with_item_at(at, @items[@size]) + [@items[at]], before)
@@ -112,12 +128,14 @@ pub fn Queue.replace<n>(edit self, at: Size, message: Message) -> Message {
   }
 
   removed = @items[at]
+  var lowest = at
   if message.goes_before(removed) {
     sift_up(edit @items[..@size], at, message)
   } else {
-    sift_down(edit @items[..@size], at, message)
+    lowest = sift_down(edit @items[..@size], at, message)
   }
 
+  deadlines.refresh(edit @earliest, @items[..@size], lowest, message.deadline)
   removed
 }
 
@@ -142,8 +160,9 @@ fn sift_up(edit heap: [Message], start: Size, message: Message) {
   heap[hole] = message
 }
 
-// Overwrites the item at `start`, and moves children up until the message has a place.
-fn sift_down(edit heap: [Message], start: Size, message: Message) {
+// Overwrites the item at `start`, and moves children up until the message has a place, which it
+// returns.
+fn sift_down(edit heap: [Message], start: Size, message: Message) -> Size {
   require start < heap.size
   proved require is_ordered_around(heap, start) and fits_under_parent(heap, start, message)
   claim is_ordered(heap) and is_permutation(heap, (old heap).with_item_at(start, message))
@@ -162,6 +181,7 @@ fn sift_down(edit heap: [Message], start: Size, message: Message) {
   }
 
   heap[hole] = message
+  hole
 }
 
 // The rest of this file is for the proofs.
