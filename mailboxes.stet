@@ -10,6 +10,7 @@ part terms
 must only panic explicitly
 
 import ./can { Controller, Errors, Frame, Id, Mailbox, mailbox_count }
+import ./deadlines { sooner }
 import ./health { Health }
 import ./message as messages { Message, blank }
 import ./queue { Queue, comparisons, max_comparisons }
@@ -20,6 +21,11 @@ pub type Ticket = messages.Ticket
 pub type Kind = messages.Kind
 pub type Outcome = messages.Outcome
 pub type Receipt = messages.Receipt
+
+// The most waiting messages that one service expires. Each costs about as much as a load.
+pub const max_expiries = 4
+
+const max_receipts = max_expiries + mailbox_count
 
 // The result of a `send`. If an earlier message gave up its place, `dropped` is that one's receipt.
 pub data Accepted { ticket: Ticket, dropped: Receipt? }
@@ -33,17 +39,18 @@ Full is Shown {
 
 // What one service found.
 pub type Report {
-  // The time by which the driver needs another service, even if there's no interrupt.
+  // The time by which the driver needs another service, even if there's no interrupt. It's this
+  // service's own time if overdue messages are still waiting.
   pub readonly wake_at: Duration? = none,
 
-  items: [Receipt; mailbox_count] = [blank.receipt(:sent); mailbox_count],
+  items: [Receipt; max_receipts] = [blank.receipt(:sent); max_receipts],
   count: Size = 0,
-} where count <= mailbox_count
+} where count <= max_receipts
 
 pub fn Report.receipts(self) -> [Receipt] { @items[..@count] }
 
 fn Report.add(edit self, receipt: Receipt) {
-  require @count < mailbox_count
+  require @count < max_receipts
   claim every other: Receipt {
     @receipts().has(other) == ((old self).receipts().has(other) or other == receipt)
   }
@@ -64,6 +71,11 @@ type Loaded {
   // Set once the message is no longer wanted. It's the result if the withdrawal is in time.
   drop_reason: Outcome? = none,
 } where drop_reason is none or drop_reason == :replaced or drop_reason == :canceled
+
+// The message's result if it comes back now, or none if it would be queued again.
+fn Loaded.outcome_if_withdrawn(self, now: Duration) -> Outcome? {
+  if @drop_reason is none and @message.is_overdue(now) { :expired } else { @drop_reason }
+}
 
 // A driver with room for n messages to wait, besides those in the mailboxes.
 pub type Driver<n> {
@@ -86,8 +98,14 @@ pub fn Driver.new<n>(settings: Settings) -> Driver<n> {
   Driver { waiting: Queue.new(), health: Health(settings) }
 }
 
-// Queues a frame. It gets to the controller at a later service.
-pub fn Driver.send<n>(edit self, frame: Frame, kind: Kind = :event) -> Accepted fails Full {
+// Queues a frame. It gets to the controller at a later service. A deadline is a time on the clock
+// that `service` is given, from which the message expires rather than going out.
+pub fn Driver.send<n>(
+  edit self,
+  frame: Frame,
+  kind: Kind = :event,
+  deadline: Duration? = none,
+) -> Accepted fails Full {
   // Less urgent messages never keep one out, or push one out.
   claim if fails {
     self == old self
@@ -104,7 +122,7 @@ pub fn Driver.send<n>(edit self, frame: Frame, kind: Kind = :event) -> Accepted 
         older = Message { ticket: receipt.ticket, frame: receipt.frame, kind: :reading }
         kind == :reading and frame.id == older.frame.id and (old @waiting).messages().has(older)
       }
-      :sent | :canceled => false
+      :sent | :canceled | :expired => false
     }
   }
 
@@ -149,7 +167,7 @@ pub fn Driver.send<n>(edit self, frame: Frame, kind: Kind = :event) -> Accepted 
     @drop_reason(mailbox) == if is_outdated { :replaced } else { (old self).drop_reason(mailbox) }
   }
 
-  message = Message { ticket: Ticket(@accepted_count), frame, kind }
+  message = Message { ticket: Ticket(@accepted_count), frame, kind, deadline }
   var dropped: Receipt? = none
   match @displaced_by(message) {
     some((at, reason)) => dropped = @waiting.replace(at, message).receipt(reason)
@@ -212,9 +230,9 @@ pub fn Driver.cancel<n>(edit self, ticket: Ticket) -> Receipt? {
   @waiting.remove(at).receipt(:canceled)
 }
 
-// Collects results from the mailboxes and refills them. Call it for each of the controller's
-// interrupts, after sending or canceling messages, and at the last report's `wake_at`. `now` is the
-// time since any fixed moment, such as power-on, and mustn't wrap around.
+// Expires overdue messages, collects results from the mailboxes and refills them. Call it for each
+// of the controller's interrupts, after sending or canceling messages, and at the last report's
+// `wake_at`. `now` is the time since any fixed moment, such as power-on, and mustn't wrap around.
 pub fn Driver.service<n>(edit self, now: Duration) -> Report uses Controller {
   // No message is left in the way of a more urgent one, unless its withdrawal has begun.
   claim every mailbox in 0..mailbox_count { not @is_in_the_way(mailbox) }
@@ -287,17 +305,38 @@ pub fn Driver.service<n>(edit self, now: Duration) -> Report uses Controller {
   @health.update(Controller.errors(), now)
 
   var report = Report {}
-  @clear_out(edit report)
-  @refill(edit report)
+  @expire_waiting(now, edit report)
+  @clear_out(now, edit report)
+  @refill(now, edit report)
 
   @health.plan_restart(now, has_sent: report.receipts().any(receipt => receipt.outcome == :sent))
   if @health.take_restart(now) { Controller.restart() }
-  report.wake_at = @health.wake_at()
+  report.wake_at = @wake_at(now)
   report
 }
 
+// When the next service is needed, if no interrupt comes first.
+fn Driver.wake_at<n>(self, now: Duration) -> Duration? {
+  var time = sooner(@health.wake_at(), @waiting.earliest_deadline())
+  for slot in @slots {
+    if slot is some(loaded) and not loaded.is_withdrawing {
+      time = sooner(time, loaded.message.deadline)
+    }
+  }
+
+  max(try time, now)
+}
+
+// Gives overdue messages in the queue their result, as far as one service may.
+fn Driver.expire_waiting<n>(edit self, now: Duration, edit report: Report) {
+  for _ in 0..max_expiries {
+    at = @waiting.find_overdue(now) else return
+    report.add(@waiting.remove(at).receipt(:expired))
+  }
+}
+
 // Frees the mailboxes that have finished, and withdraws the messages that can't stay.
-fn Driver.clear_out<n>(edit self, edit report: Report) {
+fn Driver.clear_out<n>(edit self, now: Duration, edit report: Report) {
   proved require report.count == 0
   claim report.count + @loaded_count() <= mailbox_count
   claim @none_overstays() and @has_told_controller(old self)
@@ -354,21 +393,22 @@ fn Driver.clear_out<n>(edit self, edit report: Report) {
     invariant is_balanced(self, report, old self, old report)
     invariant @alters_nothing(old self)
 
-    if @slots[mailbox] is some(loaded) and not @may_stay(loaded) { @withdraw(mailbox) }
+    if @slots[mailbox] is some(loaded) and not @may_stay(loaded, now) { @withdraw(mailbox) }
     prove @has_kept(mailbox, old self) and not @overstays(mailbox) and report.count < mailbox_count
     spec earlier = report
-    @collect(mailbox, edit report)
+    @collect(mailbox, now, edit report)
     prove report.count <= earlier.count + 1 and report.has_all(earlier)
   }
 }
 
-fn Driver.may_stay<n>(self, loaded: Loaded) -> Bool {
-  loaded.drop_reason is none and @health.allows(loaded.message.id())
+fn Driver.may_stay<n>(self, loaded: Loaded, now: Duration) -> Bool {
+  loaded.outcome_if_withdrawn(now) is none and @health.allows(loaded.message.id())
 }
 
 // Loads messages in order. While the next one can't be loaded, it withdraws less urgent ones, which
-// would otherwise go out ahead of it.
-fn Driver.refill<n>(edit self, edit report: Report) {
+// would otherwise go out ahead of it. It does that for an overdue one too, since only a search
+// could tell whether a message behind that one needs the mailboxes.
+fn Driver.refill<n>(edit self, now: Duration, edit report: Report) {
   proved require report.count + @loaded_count() <= mailbox_count
   proved require @none_overstays()
   claim @none_overstays()
@@ -420,11 +460,11 @@ fn Driver.refill<n>(edit self, edit report: Report) {
 
     next = @waiting.first() else return
     if not @health.allows(next.id()) { return }
-    if @mailbox_for(next.id()) is some(mailbox) {
+    if not next.is_overdue(now) and @mailbox_for(next.id()) is some(mailbox) {
       @load_first(mailbox)
     } else {
       mailbox = @least_urgent_behind(next.id()) else return
-      @swap_out(mailbox, edit report)
+      @swap_out(mailbox, now, edit report)
     }
   }
 
@@ -488,7 +528,7 @@ fn Driver.load_first<n>(edit self, mailbox: Mailbox) {
 }
 
 // Withdraws the least urgent of the messages that are in the way.
-fn Driver.swap_out<n>(edit self, mailbox: Mailbox, edit report: Report) {
+fn Driver.swap_out<n>(edit self, mailbox: Mailbox, now: Duration, edit report: Report) {
   proved require @is_in_the_way(mailbox) and @is_least_urgent(mailbox)
   proved require report.count < mailbox_count
   claim @moves_on(mailbox, old self)
@@ -511,7 +551,7 @@ fn Driver.swap_out<n>(edit self, mailbox: Mailbox, edit report: Report) {
   @withdraw(mailbox)
 
   // Most withdrawals finish at once, so the swap needn't wait for another interrupt.
-  @collect(mailbox, edit report)
+  @collect(mailbox, now, edit report)
 }
 
 // Begins to withdraw a mailbox's message, unless that has already begun.
@@ -527,7 +567,7 @@ fn Driver.withdraw<n>(edit self, mailbox: Mailbox) {
 
 // Frees a mailbox if the controller has finished with it. A withdrawal may have come too late, so
 // only the controller's word says whether a message left.
-fn Driver.collect<n>(edit self, mailbox: Mailbox, edit report: Report) {
+fn Driver.collect<n>(edit self, mailbox: Mailbox, now: Duration, edit report: Report) {
   proved require @slots[mailbox] is none or report.count < mailbox_count
   claim report.count + @loaded_count() <= old report.count + (old self).loaded_count()
   claim is_balanced(self, report, old self, old report) and @alters_nothing(old self)
@@ -536,7 +576,7 @@ fn Driver.collect<n>(edit self, mailbox: Mailbox, edit report: Report) {
   match Controller.status(mailbox) {
     :pending => return
     :sent => report.add(loaded.message.receipt(:sent))
-    :withdrawn => match loaded.drop_reason {
+    :withdrawn => match loaded.outcome_if_withdrawn(now) {
       some(reason) => report.add(loaded.message.receipt(reason))
       none => @waiting.push(loaded.message)
     }

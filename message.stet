@@ -14,6 +14,7 @@ pub type Outcome =
   | replaced  // It was a reading, and a newer one came.
   | evicted   // A more urgent message needed its place in a full queue.
   | canceled
+  | expired  // A service found that its deadline had come.
 
 // A message's result.
 pub data Receipt { ticket: Ticket, frame: Frame, outcome: Outcome }

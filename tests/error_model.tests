@@ -70,13 +70,12 @@ pub fn ErrorModel.see_restart(edit self) {
   @next_restart = @now + @settings.rejoin_poll
 }
 
-pub fn ErrorModel.see_service_end(self, wake_at: Duration?) {
+// The time that the service just ended would ask for, if no message had a deadline.
+pub fn ErrorModel.wake_at(self) -> Duration? {
   expect @has_read_errors
-  if @errors.is_bus_off {
-    expect @next_restart > @now and wake_at == @next_restart
-  } else {
-    expect wake_at == @pause_ends.max()
-  }
+  if not @errors.is_bus_off { return @pause_ends.max() }
+  expect @next_restart > @now
+  @next_restart
 }
 
 pub fn ErrorModel.is_paused(self) -> Bool { not @errors.is_bus_off and not @pause_ends.is_empty() }

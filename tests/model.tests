@@ -8,19 +8,30 @@ type Entry {
   ticket: Ticket,
   frame: Frame,
   kind: Kind,
+  deadline: Duration?,
   mailbox: Mailbox? = none,
   was_asked_for: Bool = false,
   drop_reason: Outcome? = none,
 }
 
+// README.md gives this number.
+const expiries_per_service = 4
+
 pub type Model {
   capacity: Int,
+
+  // The time of the last service.
+  now: Duration = 0s,
 
   // The messages that have no result yet, oldest first.
   entries: List<Entry> = [],
 
   // The results that the driver owes for the call that it's in.
   owed: List<Receipt> = [],
+
+  // The messages that this service has loaded, and those that it withdrew for an overdue one.
+  loads: List<Entry> = [],
+  swaps: List<Entry> = [],
 
   pub readonly accepted_count: Int = 0,
   pub errors: ErrorModel,
@@ -32,6 +43,10 @@ pub fn Model.new(capacity: Int, settings: Settings) -> Model {
 
 fn Model.waiting(self) -> List<Entry> {
   @entries.filter(entry => entry.mailbox is none).sorted_by(entry => entry.frame.id)
+}
+
+fn Model.is_overdue(self, entry: Entry) -> Bool {
+  entry.deadline is some(deadline) and @now >= deadline
 }
 
 fn Model.in_mailbox(self, mailbox: Mailbox) -> edit Entry {
@@ -51,8 +66,8 @@ fn Model.drop_where(edit self, reason: Outcome, matches: fn(Entry) -> Bool) {
 }
 
 // Returns none if the message should be refused.
-pub fn Model.send(edit self, frame: Frame, kind: Kind) -> Accepted? {
-  new = Entry { ticket: Ticket(@accepted_count), frame, kind }
+pub fn Model.send(edit self, frame: Frame, kind: Kind, deadline: Duration?) -> Accepted? {
+  new = Entry { ticket: Ticket(@accepted_count), frame, kind, deadline }
   waiting = @waiting()
   if waiting.size >= @capacity and not waiting.any(entry => are_one_reading(entry, new)) {
     last = waiting[waiting.size - 1]
@@ -75,8 +90,16 @@ pub fn Model.cancel(edit self, ticket: Ticket) -> Receipt? {
   @owed.pop()
 }
 
+pub fn Model.see_service_start(edit self, now: Duration) {
+  @now = now
+  @errors.see_service_start(now)
+}
+
+// Only the report will show which overdue messages have expired, so until then the model passes
+// over them all. It checks afterward that none was left ahead of a message that was loaded.
 pub fn Model.see_load(edit self, mailbox: Mailbox, frame: Frame) {
-  first = @waiting()[0]
+  first = @waiting().filter(entry => not @is_overdue(entry))[0]
+  @loads.push(first)
   expect frame == first.frame and not @errors.holds_back(frame.id)
   for edit entry in @entries {
     expect entry.mailbox != mailbox
@@ -87,14 +110,17 @@ pub fn Model.see_load(edit self, mailbox: Mailbox, frame: Frame) {
 pub fn Model.see_withdraw(edit self, mailbox: Mailbox) {
   entry = @in_mailbox(mailbox)
   expect not entry.was_asked_for
-  expect @should_withdraw(entry)
+
+  // The only other reason is an overdue message that turns out to be still waiting.
+  if not @should_withdraw(entry) { @swaps.push(entry) }
   @in_mailbox(mailbox).was_asked_for = true
 }
 
 fn Model.should_withdraw(self, loaded: Entry) -> Bool {
   loaded.drop_reason is not none
+    or @is_overdue(loaded)
     or @errors.holds_back(loaded.frame.id)
-    or @waiting().any(entry => entry.frame.id < loaded.frame.id)
+    or @waiting().any(entry => entry.frame.id < loaded.frame.id and not @is_overdue(entry))
 }
 
 pub fn Model.see_status(edit self, mailbox: Mailbox, status: MailboxStatus) {
@@ -103,6 +129,7 @@ pub fn Model.see_status(edit self, mailbox: Mailbox, status: MailboxStatus) {
     (:pending, _) => {}
     (:sent, _) => @finish(entry, :sent)
     (:withdrawn, some(reason)) => @finish(entry, reason)
+    (:withdrawn, none) if @is_overdue(entry) => @finish(entry, :expired)
     (:withdrawn, none) => @in_mailbox(mailbox) = Entry {
       ..entry,
       mailbox: none,
@@ -112,18 +139,49 @@ pub fn Model.see_status(edit self, mailbox: Mailbox, status: MailboxStatus) {
 }
 
 pub fn Model.see_service_end(edit self, report: Report) {
-  expect report.receipts() == @owed
+  overdue = @waiting().filter(entry => @is_overdue(entry))
+  from_mailboxes = @owed.size
+  for receipt in report.receipts() {
+    if overdue.first_where(entry => entry.ticket == receipt.ticket) is some(entry) {
+      @finish(entry, :expired)
+    }
+  }
+
+  expect @owed.size - from_mailboxes == min(overdue.size, expiries_per_service)
+  expect report.receipts() == @owed[from_mailboxes..] + @owed[..from_mailboxes]
   @owed.clear()
-  @errors.see_service_end(report.wake_at)
+
+  next = @waiting().first()
+  for loaded in @loads {
+    if next is some(entry) {
+      expect (loaded.frame.id, loaded.ticket) < (entry.frame.id, entry.ticket)
+    }
+  }
+
+  for swapped in @swaps {
+    expect next is some(entry) and entry.frame.id < swapped.frame.id
+  }
+
+  @loads.clear()
+  @swaps.clear()
+
+  expect report.wake_at == @wake_at()
   if @loadable() is some(frame) { expect @errors.holds_back(frame.id) }
   for entry in @entries {
     if entry.mailbox is not none and @should_withdraw(entry) { expect entry.was_asked_for }
   }
 }
 
+fn Model.wake_at(self) -> Duration? {
+  var times = @entries.filter(entry => not entry.was_asked_for).filter_map(entry => entry.deadline)
+  if @errors.wake_at() is some(time) { times.push(time) }
+  times.map(time => max(time, @now)).min()
+}
+
 // The next frame, if only the state of the bus could be keeping it out of a mailbox.
 fn Model.loadable(self) -> Frame? {
   next = try @waiting().first()
+  if @is_overdue(next) { return none }
   loaded = @entries.filter(entry => entry.mailbox is not none)
   if loaded.size == 3 or loaded.any(entry => entry.frame.id == next.frame.id) { return none }
   next.frame

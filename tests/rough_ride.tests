@@ -20,6 +20,7 @@ const ids = [
 // These let one ride differ from the next.
 data Conditions {
   is_noisy: Bool,
+  has_deadlines: Bool,
   has_slow_registers: Bool,
   has_slow_withdrawals: Bool,
   drops_frames_when_off: Bool,
@@ -106,18 +107,36 @@ type Ride<n> {
 
   // For each ticket, the time of the first service after it was accepted.
   serviced_at: List<Duration> = [],
+
+  deadline_rng: random.Rng,
+
+  // How many services have left overdue messages for the next.
+  backlogs: Int = 0,
 }
 
 fn Ride.new<n>(settings: Settings, conditions: Conditions, seed: u32) -> Ride<n> {
   world = Awkward { conditions, rng: random.stream(seed, 1), model: Model(n, settings) }
-  Ride { driver: Driver<n>(settings), world }
+  Ride { driver: Driver<n>(settings), world, deadline_rng: random.stream(seed, 3) }
+}
+
+// Some are already past, and many are the same, so that they come due together.
+fn Ride.random_deadline<n>(edit self) -> Duration? {
+  if not @world.conditions.has_deadlines { return none }
+  now = @world.bus.now
+  match @deadline_rng.below(6) {
+    0 => none
+    1 => now + 1us * @deadline_rng.between(-100, 1000)
+    2 => now + 1us * @deadline_rng.below(40_000)
+    else => now.round_up(5ms)
+  }
 }
 
 // Each frame carries its ticket, so that the wire shows which message it was.
 fn Ride.send<n>(edit self, id: Id, kind: Kind) {
   frame = Frame(id, u32(@world.model.accepted_count).be_bytes())
-  accepted: Accepted? = @driver.send(frame, kind) catch _ { none }
-  expect accepted == @world.model.send(frame, kind)
+  deadline = @random_deadline()
+  accepted: Accepted? = @driver.send(frame, kind, deadline) catch _ { none }
+  expect accepted == @world.model.send(frame, kind, deadline)
   if accepted?.dropped is some(receipt) { @receipts.push(receipt) }
 }
 
@@ -131,10 +150,11 @@ fn Ride.service<n>(edit self) {
   now = @world.bus.now
   @serviced_at.grow_to(@world.model.accepted_count, now)
   @world.has_interrupt = false
-  @world.model.errors.see_service_start(now)
+  @world.model.see_service_start(now)
   report = with Controller = edit @world { @driver.service(now) }
   @receipts.extend(report.receipts())
   @wake_at = report.wake_at
+  @backlogs += Int(@wake_at == now)
   @world.model.see_service_end(report)
 }
 
@@ -216,12 +236,14 @@ test "the rules hold with any settings, in small and large queues" (
 // This judges by the wire alone, so it would catch a mistake that the model shares with the driver.
 test "no frame starts while a more urgent one that a service has seen is still to go" (
   is_noisy: Bool,
+  has_deadlines: Bool,
   drops_frames_when_off: Bool,
   seed: u32,
 ) {
   // A slow controller can start a frame between the start of a service and its withdrawal.
   conditions = Conditions {
     is_noisy,
+    has_deadlines,
     has_slow_registers: false,
     has_slow_withdrawals: false,
     drops_frames_when_off,
@@ -253,7 +275,9 @@ test "the rules hold through one outage after another" (conditions: Conditions, 
     // The first service plans a restart, the second makes it, and then the controller rejoins.
     for _ in 0..2 {
       ride.service()
-      if ride.wake_at is some(time) { ride.world.pass(time - ride.world.bus.now) }
+      if ride.world.model.errors.wake_at() is some(time) {
+        ride.world.pass(time - ride.world.bus.now)
+      }
     }
 
     ride.world.pass(3ms)
@@ -263,6 +287,7 @@ test "the rules hold through one outage after another" (conditions: Conditions, 
 test "a long ride meets lost races, pauses, outages and every outcome" {
   conditions = Conditions {
     is_noisy: true,
+    has_deadlines: each(false, true),
     has_slow_registers: true,
     has_slow_withdrawals: each(false, true),
     drops_frames_when_off: each(false, true),
@@ -279,6 +304,13 @@ fn Ride.expect_variety<n>(self) {
   expect @world.lost_races >= 50 and @world.restarts >= 10
   expect @world.loads_in_a_pause >= 10 and @world.withdrawals_in_a_pause >= 10
   for outcome in Outcome.all {
-    expect @receipts.count(receipt => receipt.outcome == outcome) >= 50
+    count = @receipts.count(receipt => receipt.outcome == outcome)
+    if outcome == :expired and not @world.conditions.has_deadlines {
+      expect count == 0
+    } else {
+      expect count >= 50
+    }
   }
+
+  if @world.conditions.has_deadlines and n > 4 { expect @backlogs >= 10 }
 }
