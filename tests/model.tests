@@ -159,7 +159,7 @@ pub fn Model.see_service_end(edit self, report: Report) {
   }
 
   for swapped in @swaps {
-    expect next is some(entry) and entry.frame.id < swapped.frame.id
+    expect next is some(entry) and @is_overdue(entry) and entry.frame.id < swapped.frame.id
   }
 
   @loads.clear()
