@@ -1,0 +1,215 @@
+import ../can { Controller, Errors, Frame }
+import ../mailboxes { Driver, Full, Kind, Outcome, Receipt, Ticket }
+import ../simulator { Bus }
+import ./rig { battery, brake, frame, settings, speed, trip }
+
+// A driver whose results are logged with their times. From its first service on, it's serviced at
+// each interrupt, after each call and when it asks.
+type Timed<n> {
+  driver: Driver<n> = Driver.new(settings),
+  bus: Bus = Bus(),
+  results: List<(Int, Outcome, Duration)> = [],
+
+  // Each service's time, and when it asked to be woken.
+  services: List<(Duration, Duration?)> = [],
+}
+
+fn Timed.log<n>(edit self, receipt: Receipt) {
+  @results.push((Int(receipt.ticket), receipt.outcome, @bus.now))
+}
+
+fn Timed.send<n>(edit self, message: Frame, deadline: Duration? = none, kind: Kind = :event) {
+  if @driver.send(message, kind, deadline).dropped is some(receipt) { @log(receipt) }
+  if not @services.is_empty() { @service() }
+}
+
+fn Timed.cancel<n>(edit self, ticket: Int) {
+  if @driver.cancel(Ticket(ticket)) is some(receipt) { @log(receipt) }
+  if not @services.is_empty() { @service() }
+}
+
+fn Timed.service<n>(edit self) {
+  now = @bus.now
+  report = with Controller = edit @bus { @driver.service(now) }
+  for receipt in report.receipts() { @log(receipt) }
+  @services.push((now, report.wake_at))
+}
+
+fn Timed.wake_at<n>(self) -> Duration? { (try @services.last()).1 }
+
+fn Timed.run_until<n>(edit self, end: Duration) {
+  while @bus.run_until(min(end, @wake_at() else end)) or @wake_at() == @bus.now { @service() }
+}
+
+fn Timed.errors<n>(edit self) -> Errors {
+  with Controller = edit @bus { Controller.errors() }
+}
+
+fn Timed.delivered<n>(self) -> List<Frame> { @bus.delivered.map(sent => sent.frame) }
+
+test "the driver asks to be woken at a deadline, until the message has left" {
+  var rig = Timed<32> {}
+  rig.send(brake, 5ms)
+  rig.service()
+  rig.run_until(1s)
+  expect rig.services == [(0s, 5ms), (130us, none)]
+  expect rig.results == [(0, :sent, 130us)]
+}
+
+test "a message is overdue at its very deadline, and is never loaded" {
+  var rig = Timed<32> {}
+  rig.send(brake, 1ms)
+  rig.run_until(1ms)
+  rig.service()
+  rig.run_until(1s)
+  expect rig.services == [(1ms, none)] and rig.results == [(0, :expired, 1ms)]
+  expect Controller.load never called
+}
+
+test "a message that starts just before its deadline is sent" {
+  var rig = Timed<32> {}
+  rig.send(brake, 1ms)
+  rig.run_until(999us)
+  rig.service()
+  rig.run_until(1ms)
+  expect rig.services == [(999us, 1ms), (1ms, none)] and Controller.withdraw.calls.size == 1
+
+  rig.run_until(1s)
+  expect rig.results == [(0, :sent, 1129us)] and rig.delivered() == [brake]
+}
+
+test "brake messages expire on time during an outage, and only a fresh one arrives" {
+  var rig = Timed<32> {}
+  rig.bus.add_noise(1s)
+  rig.send(frame(0x010, 0), 50ms)
+  rig.service()
+  rig.run_until(50ms)
+  expect rig.errors().is_bus_off
+
+  rig.run_until(100ms)
+  rig.send(frame(0x010, 1), 150ms)
+  rig.run_until(150ms)
+  expect rig.errors().is_bus_off
+
+  rig.run_until(990ms)
+  rig.send(frame(0x010, 2), 1040ms)
+  rig.run_until(2s)
+  expect rig.delivered() == [frame(0x010, 2)]
+  expect rig.results
+    == [(0, :expired, 50ms), (1, :expired, 150ms), (2, :sent, rig.bus.delivered[0].end)]
+}
+
+test "a message expires from between two others with its identifier" {
+  var rig = Timed<32> {}
+  rig.send(frame(0x300, 0))
+  rig.send(frame(0x300, 1), 100us)
+  rig.send(frame(0x300, 2))
+  rig.service()
+  rig.run_until(1s)
+  expect rig.results == [(1, :expired, 100us), (0, :sent, 130us), (2, :sent, 260us)]
+}
+
+test "the brake is loaded at once, while 4,000 overdue messages expire a few at a time" {
+  var rig = Timed<4096> {}
+  for _ in 0..4000 { rig.send(trip, 1ms) }
+  rig.send(brake)
+  rig.run_until(2ms)
+  rig.service()
+  expect Controller.load.calls.map(call => call.args.frame) == [brake]
+
+  while rig.results.size < 4000 {
+    expect rig.wake_at() == 2ms
+    rig.service()
+  }
+
+  expect rig.wake_at() is none and rig.services.size == 1000
+  rig.run_until(1s)
+  expect rig.results.sorted_by(result => result.0)
+    == List.filled_by(4000, ticket => (ticket, Outcome.expired, 2ms)) + [(4000, :sent, 2130us)]
+
+  expect rig.delivered() == [brake]
+}
+
+test "an overdue reading can be replaced, and the new one has its own deadline" {
+  var rig = Timed<32> {}
+  rig.send(speed, 1ms, :reading)
+  rig.run_until(2ms)
+  rig.send(speed, each(9ms, none), :reading)
+  expect rig.results == [(0, :replaced, 2ms)]
+
+  rig.service()
+  rig.run_until(1s)
+  expect rig.results == [(0, :replaced, 2ms), (1, :sent, 2130us)]
+}
+
+test "a ruined frame that comes back overdue is expired, unless it was canceled or replaced" {
+  var rig = Timed<32> {}
+  rig.bus.add_noise(50us)
+  outcome = each(Outcome.expired, :canceled, :replaced)
+  rig.send(frame(0x300), 100us, if outcome == :replaced { :reading } else { :event })
+  rig.service()
+  time = each(60us, 110us)
+  rig.run_until(time)
+  expect Controller.withdraw.calls.size == Int(time > 100us)
+
+  if outcome == :canceled { rig.cancel(0) }
+  if outcome == :replaced { rig.send(frame(0x300), none, :reading) }
+  rig.run_until(max(time, 100us))
+  expect Controller.withdraw.calls.size == 1
+
+  rig.run_until(200us)
+  expect rig.results == [(0, outcome, 130us)]
+}
+
+test "an overdue message takes room until a service expires it" {
+  var rig = Timed<1> {}
+  rig.send(frame(0x100), 1ms)
+  rig.run_until(2ms)
+  expect rig.send(frame(0x200)) fails Full {}
+
+  rig.service()
+  rig.send(frame(0x200))
+  rig.run_until(1s)
+  expect rig.results == [(0, :expired, 2ms), (1, :sent, 2130us)]
+}
+
+test "a reading stays outdated if the one that replaced it expires" {
+  var rig = Timed<32> {}
+  rig.send(speed, none, :reading)
+  rig.service()
+  rig.send(speed, each(0s, -1s), :reading)
+  rig.run_until(1s)
+  expect rig.results == [(1, :expired, 0s), (0, :replaced, 0s)] and rig.delivered().is_empty()
+}
+
+test "chatter is withdrawn at once for a brake that's behind many overdue ones" {
+  var rig = Timed<32> {}
+  for chatter in [speed, battery, trip] { rig.send(chatter) }
+  rig.service()
+  for _ in 0..20 { _ = rig.driver.send(frame(0x010, 1), deadline: 0s) }
+  rig.send(brake)
+  expect Controller.withdraw.calls.size == 3 and rig.wake_at() == 0s
+
+  rig.run_until(1s)
+  expect rig.delivered() == [brake, speed, battery, trip]
+}
+
+test "a stale brake expires ahead of chatter that's been overdue for longer" {
+  var rig = Timed<32> {}
+  for _ in 0..30 { rig.send(trip, 1ms) }
+  rig.send(frame(0x010, 1), 2ms)
+  rig.send(brake)
+  rig.run_until(2ms)
+  rig.service()
+  expect Controller.load.calls.map(call => call.args.frame) == [brake]
+}
+
+test "the greatest time is a deadline like any other, and differs from having none" {
+  never_again = Duration.from_ms(Int.max_value())
+  var rig = Timed<32> {}
+  rig.send(brake, never_again)
+  rig.send(speed)
+  report = with Controller = edit rig.bus { rig.driver.service(never_again) }
+  expect report.receipts() == [Receipt { ticket: Ticket(0), frame: brake, outcome: :expired }]
+  expect report.wake_at is none
+}
