@@ -17,6 +17,9 @@ const ids = [
   Id.extended(0x1fff_ffff),
 ]
 
+// An extended frame with four bytes.
+const longest_frame = 240us
+
 // These let one ride differ from the next.
 data Conditions {
   is_noisy: Bool,
@@ -108,6 +111,9 @@ type Ride<n> {
   // For each ticket, the time of the first service after it was accepted.
   serviced_at: List<Duration> = [],
 
+  // For each ticket, its deadline. They have their own generator, so the rest of a ride is the same
+  // with and without them.
+  deadlines: List<Duration?> = [],
   deadline_rng: random.Rng,
 
   // How many services have left overdue messages for the next.
@@ -137,6 +143,7 @@ fn Ride.send<n>(edit self, id: Id, kind: Kind) {
   deadline = @random_deadline()
   accepted: Accepted? = @driver.send(frame, kind, deadline) catch _ { none }
   expect accepted == @world.model.send(frame, kind, deadline)
+  if accepted is not none { @deadlines.push(deadline) }
   if accepted?.dropped is some(receipt) { @receipts.push(receipt) }
 }
 
@@ -256,6 +263,46 @@ test "no frame starts while a more urgent one that a service has seen is still t
     for earlier in wire[..at] {
       expect earlier.frame.id <= urgent.frame.id or earlier.start < ride.serviced_at[ticket]
     }
+  }
+}
+
+// So does this. It's what README.md's limit on lateness rests on.
+test "serviced on time, no frame starts once it's overdue, and each expiry is on time" (
+  drops_frames_when_off: Bool,
+  seed: u32,
+) {
+  conditions = Conditions {
+    is_noisy: true,
+    has_deadlines: true,
+    has_slow_registers: false,
+    has_slow_withdrawals: false,
+    drops_frames_when_off,
+  }
+
+  var rng = random.stream(seed, 0), ride = Ride<32>(random_settings(seed), conditions, seed)
+  for _ in 0..40 {
+    if rng.chance(0.1) { ride.world.bus.add_noise(1us * rng.between(1, 9000)) }
+    for _ in 0..rng.below(12) { ride.send(ids[rng.below(ids.size)], Kind.all[rng.below(2)]) }
+    end = ride.world.bus.now + 1us * rng.between(1, 2000)
+    while ride.world.bus.now < end {
+      now = ride.world.bus.now
+      earlier_count = ride.receipts.size
+      ride.service()
+      for receipt in ride.receipts[earlier_count..] {
+        if receipt.outcome != :expired { continue }
+        deadline = ride.deadlines[Int(receipt.ticket)] else panic("it has no deadline")
+        expect deadline
+          <= now
+          < max(deadline, ride.serviced_at[Int(receipt.ticket)]) + longest_frame
+      }
+
+      _ = ride.world.bus.run_until(min(end, ride.wake_at else end))
+    }
+  }
+
+  for transmission in ride.world.bus.delivered {
+    ticket = transmission.frame.payload().be32(0) else panic("each frame carries its ticket")
+    if ride.deadlines[ticket] is some(deadline) { expect transmission.start < deadline }
   }
 }
 
