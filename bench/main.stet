@@ -1,5 +1,5 @@
 // Times the driver alone, with its queue nearly full, on a controller that costs almost nothing.
-import mailboxes { Driver, Settings }
+import mailboxes { Driver, Settings, max_expiries }
 import mailboxes/can { Controller, Errors, Frame, Id, Mailbox, MailboxStatus }
 
 const rounds = 200_000
@@ -53,10 +53,29 @@ fn time_services<n>(name: Str, is_bus_busy: Bool) {
   }
 }
 
+// The slowest kind of service. Every message has a deadline, and as many expire as may, while new
+// ones take all three mailboxes. They expire from the heap's bottom, but its top costs the same.
+fn time_expiries<n>(name: Str) {
+  var driver = Driver<n>(Settings { last_critical: Id.standard(0) })
+  held_count = n - max_expiries
+  for index in 0..held_count { _ = driver.send(nth_frame(index), deadline: 1us * index) }
+  with Controller = InstantController { is_bus_busy: true } {
+    time_rounds(name, round => {
+      first = held_count + max_expiries * round
+      for index in first..first + max_expiries {
+        _ = driver.send(nth_frame(index), deadline: 1us * index)
+      }
+
+      driver.service(1us * (max_expiries * (round + 1) - 1)).receipts().size
+    })
+  }
+}
+
 fn time_capacity<n>() {
   Console.print("Driver<{n}>")
   time_services<n>("three sends, and a service that collects and loads three", false)
   time_services<n>("three evictions, and a service that swaps three", true)
+  time_expiries<n>("four sends, and a service that expires four and swaps three")
 
   var driver = filled_driver<n>(n)
   time_rounds("a reading that replaces another", round => {
