@@ -20,3 +20,8 @@ The brake keeps trying through 5 ms more. It's forced off, and comes back.
    44,690 us  brake 2      sent
    44,820 us  brake 3      sent
    44,950 us  trip_log 4   sent
+
+In 100 ms of noise, each brake has 50 ms to leave. Only the fresh one does.
+  110,000 us  brake 4      expired
+  150,000 us  brake 5      expired
+  163,290 us  brake 6      sent

@@ -15,8 +15,8 @@ type Scooter {
   bus: Bus = Bus(),
 }
 
-fn Scooter.send(edit self, signal: Signal, value: u8) {
-  accepted = @driver.send(Frame(Id.standard(signal.number), [value]), signal.kind)
+fn Scooter.send(edit self, signal: Signal, value: u8, deadline: Duration? = none) {
+  accepted = @driver.send(Frame(Id.standard(signal.number), [value]), signal.kind, deadline)
   if accepted.dropped is some(receipt) { @print(receipt) }
 }
 
@@ -75,4 +75,11 @@ fn main() {
   scooter.send(:brake, 2)
   scooter.send(:brake, 3)
   scooter.ride_for(30ms)
+
+  Console.print("\nIn 100 ms of noise, each brake has 50 ms to leave. Only the fresh one does.")
+  scooter.bus.add_noise(100ms)
+  for value in 4..=6 {
+    scooter.send(:brake, u8(value), deadline: scooter.bus.now + 50ms)
+    scooter.ride_for(40ms)
+  }
 }
