@@ -13,7 +13,7 @@ import ./can { Controller, Errors, Frame, Id, Mailbox, mailbox_count }
 import ./deadlines { sooner }
 import ./health { Health }
 import ./message as messages { Message, blank }
-import ./queue { Queue, comparisons, max_comparisons }
+import ./queue { Queue, steps, max_steps }
 
 pub type Delay = health.Delay
 pub type Settings = health.Settings
@@ -300,7 +300,7 @@ pub fn Driver.service<n>(edit self, now: Duration) -> Report uses Controller {
   claim never uses Queue.messages
   claim never uses Queue.find_last
   claim controller_calls() <= 20
-  claim comparisons() <= 9 * max_comparisons(n + mailbox_count)
+  claim steps() <= 9 * max_steps(n + mailbox_count)
 
   @health.update(Controller.errors(), now)
 
@@ -360,7 +360,7 @@ fn Driver.clear_out<n>(edit self, now: Duration, edit report: Report) {
 
   claim has_made_way() or self == old self
   claim controller_calls() <= 6
-  claim comparisons() <= 3 * max_comparisons(n + mailbox_count)
+  claim steps() <= 3 * max_steps(n + mailbox_count)
   claim is_balanced(self, report, old self, old report) and @alters_nothing(old self)
 
   for mailbox in 0..mailbox_count {
@@ -388,7 +388,7 @@ fn Driver.clear_out<n>(edit self, now: Duration, edit report: Report) {
 
     invariant every later in mailbox..mailbox_count { @slots[later] == old @slots[later] }
     invariant controller_calls() <= 2 * mailbox
-    invariant comparisons() <= mailbox * max_comparisons(n + mailbox_count)
+    invariant steps() <= mailbox * max_steps(n + mailbox_count)
     invariant has_made_way() or self == old self
     invariant is_balanced(self, report, old self, old report)
     invariant @alters_nothing(old self)
@@ -415,7 +415,7 @@ fn Driver.refill<n>(edit self, now: Duration, edit report: Report) {
   claim @has_told_controller(old self)
   claim if (old self).in_the_way_count() == mailbox_count { Controller.withdraw called }
   claim controller_calls() <= 12
-  claim comparisons() <= 6 * max_comparisons(n + mailbox_count)
+  claim steps() <= 6 * max_steps(n + mailbox_count)
   claim @heeds_controller(old self, report)
   claim (old self).owns_all_finished()
   claim @marks_nothing(old self)
@@ -454,7 +454,7 @@ fn Driver.refill<n>(edit self, now: Duration, edit report: Report) {
     }
 
     invariant controller_calls() <= 2 * move
-    invariant comparisons() <= move * max_comparisons(n + mailbox_count)
+    invariant steps() <= move * max_steps(n + mailbox_count)
     invariant move + @moves_left() <= 2 * mailbox_count
     invariant report.count + @in_the_way_count() <= mailbox_count
 
@@ -520,7 +520,7 @@ fn Driver.load_first<n>(edit self, mailbox: Mailbox) {
   claim @moves_on(mailbox, old self)
   claim @moves_left() < (old self).moves_left()
     and @in_the_way_count() <= (old self).in_the_way_count()
-  claim controller_calls() == 1 and comparisons() <= max_comparisons(n + mailbox_count)
+  claim controller_calls() == 1 and steps() <= max_steps(n + mailbox_count)
 
   message = @waiting.remove(0)
   @slots[mailbox] = Loaded { message }
@@ -546,7 +546,7 @@ fn Driver.swap_out<n>(edit self, mailbox: Mailbox, now: Duration, edit report: R
   claim report.count == old report.count + Int((old self).is_settled(mailbox))
   claim report.has_all(old report)
   claim is_balanced(self, report, old self, old report) and @alters_nothing(old self)
-  claim controller_calls() <= 2 and comparisons() <= max_comparisons(n + mailbox_count)
+  claim controller_calls() <= 2 and steps() <= max_steps(n + mailbox_count)
 
   @withdraw(mailbox)
 

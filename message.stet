@@ -35,7 +35,11 @@ pub fn Message.outdates(self, older: Message) -> Bool {
   @id() == older.id() and @kind == :reading and older.kind == :reading
 }
 
-pub fn Message.is_overdue(self, now: Duration) -> Bool { is_due(@deadline, now) }
+pub fn Message.is_overdue(self, now: Duration) -> Bool {
+  claim result == (@deadline is some(deadline) and now >= deadline)
+
+  is_due(@deadline, now)
+}
 
 pub fn is_due(deadline: Duration?, now: Duration) -> Bool { deadline is some(time) and time <= now }
 

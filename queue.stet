@@ -2,7 +2,7 @@
 // standard Heap may allocate, and can't remove an item from its middle.
 
 import ./can { Id }
-import ./deadlines
+import ./deadlines { is_no_later, is_on_path, is_same_off_path, one_path_changed }
 import ./message { Message, Ticket, blank }
 
 pub type Queue<n> {
@@ -13,6 +13,7 @@ pub type Queue<n> {
   earliest: [Duration?; n],
 } where size <= n
   claim is_ordered(@items[..@size])
+  claim deadlines.is_index(@earliest, @items[..@size])
 
 pub fn Queue.new<n>() -> Queue<n> {
   claim result.size == 0
@@ -55,10 +56,26 @@ pub fn Queue.find_last<n>(self) -> Size {
   last
 }
 
-pub fn Queue.earliest_deadline<n>(self) -> Duration? { @earliest[0] }
+pub fn Queue.earliest_deadline<n>(self) -> Duration? {
+  claim every message in @messages() { is_no_later(result, message.deadline) }
+  claim if result is some(time) {
+    any message in @messages() { message.deadline == time }
+  }
+
+  proof deadlines.root_is_earliest(@earliest, @messages())
+  @earliest[0]
+}
 
 // The position of an overdue message, if there is one. It's 0 if the first message is overdue.
 pub fn Queue.find_overdue<n>(self, now: Duration) -> Size? {
+  claim match result {
+    some(at) => at < @size and @messages()[at].is_overdue(now)
+    none => every message in @messages() { not message.is_overdue(now) }
+  }
+
+  claim if @size > 0 and @messages()[0].is_overdue(now) { result == 0 }
+  claim steps() <= level_count(n)
+
   deadlines.find_overdue(@earliest, @items[..@size], now)
 }
 
@@ -66,7 +83,7 @@ pub fn Queue.push<n>(edit self, message: Message) {
   require @size < n
   claim @size == old @size + 1
   claim is_permutation(@messages(), (old self).messages() + [message])
-  claim comparisons() <= max_comparisons(n)
+  claim steps() <= max_steps(n)
   claim every ticket: Ticket {
     @copies(ticket) == (old self).copies(ticket) + Int(message.ticket == ticket)
   }
@@ -79,8 +96,10 @@ pub fn Queue.push<n>(edit self, message: Message) {
     @has_ahead_of(id) == ((old self).has_ahead_of(id) or message.id() < id)
   }
 
+  spec before = @messages()
   @size += 1
   sift_up(edit @items[..@size], @size - 1, message)
+  proof one_path_changed(@earliest, before, @items[..@size], @size - 1, message.deadline)
   deadlines.refresh(edit @earliest, @items[..@size], @size - 1, message.deadline)
 }
 
@@ -88,7 +107,7 @@ pub fn Queue.remove<n>(edit self, at: Size) -> Message {
   require at < @size
   claim result == old @items[at] and @size == old @size - 1
   claim is_permutation(@messages() + [result], (old self).messages())
-  claim comparisons() <= max_comparisons(n)
+  claim steps() <= max_steps(n)
   claim every ticket: Ticket {
     @copies(ticket) == (old self).copies(ticket) - Int(result.ticket == ticket)
   }
@@ -98,12 +117,17 @@ pub fn Queue.remove<n>(edit self, at: Size) -> Message {
     if @holds(other) { (old self).holds(other) }
   }
 
+  claim every other: Message {
+    if (old self).holds(other) { @holds(other) or other == result }
+  }
+
   claim every id: Id {
     (old self).has_ahead_of(id) == (@has_ahead_of(id) or result.id() < id)
   }
 
   spec before = @messages()
   @size -= 1
+  proof one_path_changed(@earliest, before, @items[..@size], @size, none)
   deadlines.refresh(edit @earliest, @items[..@size], @size, added: none)
   prove before == @messages() + [@items[@size]]
   prove if at < @size {
@@ -118,6 +142,7 @@ pub fn Queue.replace<n>(edit self, at: Size, message: Message) -> Message {
   require at < @size
   claim result == old @items[at] and @size == old @size
   claim is_permutation(@messages(), (old self).messages().with_item_at(at, message))
+  claim steps() <= 3 * level_count(n)
   claim every ticket: Ticket {
     @copies(ticket) + Int(result.ticket == ticket)
       == (old self).copies(ticket) + Int(message.ticket == ticket)
@@ -127,6 +152,7 @@ pub fn Queue.replace<n>(edit self, at: Size, message: Message) -> Message {
     if @holds(other) { (old self).holds(other) or other == message }
   }
 
+  spec before = @messages()
   removed = @items[at]
   var lowest = at
   if message.goes_before(removed) {
@@ -135,6 +161,7 @@ pub fn Queue.replace<n>(edit self, at: Size, message: Message) -> Message {
     lowest = sift_down(edit @items[..@size], at, message)
   }
 
+  proof one_path_changed(@earliest, before, @items[..@size], lowest, message.deadline)
   deadlines.refresh(edit @earliest, @items[..@size], lowest, message.deadline)
   removed
 }
@@ -144,16 +171,19 @@ fn sift_up(edit heap: [Message], start: Size, message: Message) {
   require start < heap.size
   proved require is_ordered_around(heap, start) and fits_over_children(heap, start, message)
   claim is_ordered(heap) and is_permutation(heap, (old heap).with_item_at(start, message))
-  claim comparisons() < max_comparisons(heap.size)
+  claim is_same_off_path(heap, old heap, start)
+  claim steps() < level_count(heap.size)
 
   var hole = start
   while hole > 0 {
-    invariant comparisons() + level_count(hole + 1) <= level_count(heap.size)
+    invariant is_on_path(hole, start) and is_same_off_path(heap, old heap, start)
+    invariant steps() + level_count(hole + 1) <= level_count(heap.size)
     invariant is_ordered_around(heap, hole) and fits_over_children(heap, hole, message)
 
     parent = (hole - 1) / 2
     if not message.goes_before(heap[parent]) { break }
     heap[hole] = heap[parent]
+    proof deadlines.path_goes_up(hole, start)
     hole = parent
   }
 
@@ -166,11 +196,13 @@ fn sift_down(edit heap: [Message], start: Size, message: Message) -> Size {
   require start < heap.size
   proved require is_ordered_around(heap, start) and fits_under_parent(heap, start, message)
   claim is_ordered(heap) and is_permutation(heap, (old heap).with_item_at(start, message))
-  claim comparisons() < max_comparisons(heap.size)
+  claim result < heap.size and is_same_off_path(heap, old heap, result)
+  claim steps() < 2 * level_count(heap.size)
 
   var hole = start
   while hole < heap.size / 2 {
-    invariant comparisons() <= 2 * (level_count(hole + 1) - 1)
+    invariant is_same_off_path(heap, old heap, hole)
+    invariant steps() <= 2 * (level_count(hole + 1) - 1)
     invariant is_ordered_around(heap, hole) and fits_under_parent(heap, hole, message)
 
     var child = 2 * hole + 1
@@ -187,13 +219,13 @@ fn sift_down(edit heap: [Message], start: Size, message: Message) -> Size {
 // The rest of this file is for the proofs.
 
 // Each pass of a loop in this file compares two messages, so this measures the queue's work.
-pub spec fn comparisons() -> Int { Message.goes_before.calls.size }
+pub spec fn steps() -> Int { Message.goes_before.calls.size + deadlines.visits() }
 
 // The most that it takes to add or remove one message.
-pub spec fn max_comparisons(size: Int) -> Int { 2 * level_count(size) }
+pub spec fn max_steps(size: Int) -> Int { 4 * level_count(size) }
 
 // The height of a heap of this size.
-spec fn level_count(size: Int) -> Int {
+pub spec fn level_count(size: Int) -> Int {
   if u64.of(size) is some(bits) { bits.bit_width() } else { 0 }
 }
 
