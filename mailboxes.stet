@@ -13,7 +13,7 @@ import ./can { Controller, Errors, Frame, Id, Mailbox, mailbox_count }
 import ./deadlines { sooner }
 import ./health { Health }
 import ./message as messages { Message, blank }
-import ./queue { Queue, steps, max_steps }
+import ./queue { Queue, level_count, max_steps, steps }
 
 pub type Delay = health.Delay
 pub type Settings = health.Settings
@@ -51,6 +51,7 @@ pub fn Report.receipts(self) -> [Receipt] { @items[..@count] }
 
 fn Report.add(edit self, receipt: Receipt) {
   require @count < max_receipts
+  claim @continues(old self) and @count == old @count + 1 and @items[old @count] == receipt
   claim every other: Receipt {
     @receipts().has(other) == ((old self).receipts().has(other) or other == receipt)
   }
@@ -119,8 +120,9 @@ pub fn Driver.send<n>(
         old @waiting.size >= n and frame.id < receipt.frame.id and (old self).has_waiting(receipt)
       }
       :replaced => {
-        older = Message { ticket: receipt.ticket, frame: receipt.frame, kind: :reading }
-        kind == :reading and frame.id == older.frame.id and (old @waiting).messages().has(older)
+        kind == :reading and any older in (old @waiting).messages() {
+          is_reading(older, frame.id) and receipt == older.receipt(:replaced)
+        }
       }
       :sent | :canceled | :expired => false
     }
@@ -138,7 +140,7 @@ pub fn Driver.send<n>(
 
   // It's queued under the next ticket, and nothing else is lost but what's reported as dropped.
   claim if succeeds {
-    @waiting.messages().has(Message { ticket: result.ticket, frame, kind })
+    @waiting.messages().has(Message { ticket: result.ticket, frame, kind, deadline })
   }
 
   claim if succeeds {
@@ -154,7 +156,7 @@ pub fn Driver.send<n>(
 
   claim every held: Message {
     if succeeds and @holds(held) {
-      (old self).holds(held) or held == Message { ticket: result.ticket, frame, kind }
+      (old self).holds(held) or held == Message { ticket: result.ticket, frame, kind, deadline }
     }
   }
 
@@ -237,22 +239,22 @@ pub fn Driver.service<n>(edit self, now: Duration) -> Report uses Controller {
   // No message is left in the way of a more urgent one, unless its withdrawal has begun.
   claim every mailbox in 0..mailbox_count { not @is_in_the_way(mailbox) }
 
-  // Nor is one left that's outdated, canceled or held back by errors.
-  claim @none_overstays()
+  // Nor is one left that's outdated, canceled, overdue or held back by errors.
+  claim @none_overstays(now)
 
   // A withdrawal counts as begun only if the controller was told.
   claim @has_told_controller(old self)
 
   // With chatter in every mailbox, a withdrawal begins, unless one turns out to have finished.
-  claim if (old self).in_the_way_count() == mailbox_count { has_made_way() }
+  claim if (old self).is_blocked(now) { has_made_way() }
 
   // It looks at every mailbox that's in use, and loads all that it can.
   claim every mailbox in 0..mailbox_count { (old self).is_polled(mailbox) }
-  claim not @could_load() and @has_given_frames(old self)
+  claim not @could_load(now) and @has_given_frames(old self)
 
   // It withdraws nothing without a reason.
   claim every mailbox in 0..mailbox_count {
-    (old self).has_to_yield(mailbox, @health) or not Controller.withdraw(mailbox) called
+    (old self).has_to_yield(mailbox, @health, now) or not Controller.withdraw(mailbox) called
   }
 
   // The claims above excuse what errors hold back. On the wire that's never a critical message, and
@@ -260,16 +262,19 @@ pub fn Driver.service<n>(edit self, now: Duration) -> Report uses Controller {
   claim Controller.errors.calls.size == 1 and @health.settings == old @health.settings
   claim every Controller.errors() returned errors {
     every id: Id {
-      @health.allows(id) == not is_held_back(id, errors, @health.settings, result)
+      @health.allows(id) == not is_held_back(id, errors, @health.settings, @health.wake_at())
     }
   }
 
   // That time is the end of a pause, or the time to restart a controller that's off the wire.
-  claim every Controller.errors() returned errors { @health.has_seen(errors, result.wake_at) }
+  claim every Controller.errors() returned errors { @health.has_seen(errors, @health.wake_at()) }
   claim @health.pauses_no_longer_than_needed(old @health, now)
   claim @health.pauses_long_enough(old @health, now)
   claim @health.plans_restart(old @health, now)
   claim @health.counts_outages(old @health, now, result.receipts().any(is_sent))
+
+  // It asks to be woken at that time or at the next deadline, whichever comes first.
+  claim @is_time_to_wake(result.wake_at, now)
 
   // The condition leaves out only the greatest Duration, where a delay can't be added.
   claim if now < now + 1us {
@@ -280,11 +285,17 @@ pub fn Driver.service<n>(edit self, now: Duration) -> Report uses Controller {
   // even in the middle of a withdrawal, and so by the count of tickets it's no longer held.
   claim @heeds_controller(old self, result)
 
-  // So does one that the controller gave back, if `send` or `cancel` had marked it. There are no
-  // other receipts, so one says `sent` only if the controller did.
-  claim (old self).reports_drops(result)
-  claim result.receipts().size == (old self).settled_count()
+  // So does one that the controller gave back, if it's overdue or `send` or `cancel` had marked it.
+  claim (old self).reports_drops(result, now)
   claim @marks_nothing(old self)
+
+  // The only other receipts are for overdue messages that were waiting. So one says `sent` only if
+  // the controller did, and `expired` only of an overdue message that the controller doesn't have.
+  claim (old self).reports_expiries(
+    result,
+    result.receipts().size - (old self).settled_count(now),
+    now,
+  )
 
   // Each message either gets one receipt or is still held, unaltered.
   claim @alters_nothing(old self)
@@ -292,7 +303,7 @@ pub fn Driver.service<n>(edit self, now: Duration) -> Report uses Controller {
     @copies(ticket) + result.copies(ticket) == (old self).copies(ticket)
   }
 
-  // Every frame goes through `load_first`, and so keeps the order that it claims.
+  // Every frame goes through `load_first`, and so is in order and not overdue, as that claims.
   claim never uses Controller.load except [Driver.load_first]
 
   // The ceiling on an interrupt's work.
@@ -300,7 +311,7 @@ pub fn Driver.service<n>(edit self, now: Duration) -> Report uses Controller {
   claim never uses Queue.messages
   claim never uses Queue.find_last
   claim controller_calls() <= 20
-  claim steps() <= 9 * max_steps(n + mailbox_count)
+  claim steps() <= 56 * level_count(n + mailbox_count)
 
   @health.update(Controller.errors(), now)
 
@@ -317,6 +328,8 @@ pub fn Driver.service<n>(edit self, now: Duration) -> Report uses Controller {
 
 // When the next service is needed, if no interrupt comes first.
 fn Driver.wake_at<n>(self, now: Duration) -> Duration? {
+  claim @is_time_to_wake(result, now)
+
   var time = sooner(@health.wake_at(), @waiting.earliest_deadline())
   for slot in @slots {
     if slot is some(loaded) and not loaded.is_withdrawing {
@@ -329,7 +342,39 @@ fn Driver.wake_at<n>(self, now: Duration) -> Duration? {
 
 // Gives overdue messages in the queue their result, as far as one service may.
 fn Driver.expire_waiting<n>(edit self, now: Duration, edit report: Report) {
-  for _ in 0..max_expiries {
+  proved require report.count == 0
+  claim (old self).reports_expiries(report, report.count, now)
+  claim every message: Message {
+    if (old @waiting).holds(message) { @waiting.holds(message) or message.is_overdue(now) }
+  }
+
+  claim every id: Id {
+    if @waiting.has_ahead_of(id) { (old @waiting).has_ahead_of(id) }
+  }
+
+  claim is_balanced(self, report, old self, old report) and @alters_nothing(old self)
+  claim steps() <= 20 * level_count(n + mailbox_count)
+
+  for done in 0..max_expiries {
+    invariant report.count == done
+    invariant every at in 0..done { (old self).may_expire(report.items[at], now) }
+    invariant every message: Message {
+      if (old @waiting).holds(message) and not @waiting.holds(message) {
+        message.is_overdue(now) and report.receipts().has(message.receipt(:expired))
+      }
+    }
+
+    invariant every message: Message {
+      if @waiting.holds(message) { (old @waiting).holds(message) }
+    }
+
+    invariant every id: Id {
+      if @waiting.has_ahead_of(id) { (old @waiting).has_ahead_of(id) }
+    }
+
+    invariant is_balanced(self, report, old self, old report)
+    invariant steps() <= 5 * done * level_count(n + mailbox_count)
+
     at = @waiting.find_overdue(now) else return
     report.add(@waiting.remove(at).receipt(:expired))
   }
@@ -337,19 +382,22 @@ fn Driver.expire_waiting<n>(edit self, now: Duration, edit report: Report) {
 
 // Frees the mailboxes that have finished, and withdraws the messages that can't stay.
 fn Driver.clear_out<n>(edit self, now: Duration, edit report: Report) {
-  proved require report.count == 0
-  claim report.count + @loaded_count() <= mailbox_count
-  claim @none_overstays() and @has_told_controller(old self)
+  proved require report.count <= max_expiries
+  claim report.continues(old report)
+  claim report.count + @loaded_count() <= old report.count + (old self).loaded_count()
+  claim @none_overstays(now)
+  claim @has_told_controller(old self)
   claim @heeds_controller(old self, report)
   claim every mailbox in 0..mailbox_count { @slots[mailbox] is none or not has_finished(mailbox) }
-  claim report.count == (old self).settled_count() and (old self).reports_drops(report)
+  claim report.count == old report.count + (old self).settled_count(now)
+    and (old self).reports_drops(report, now)
   claim every mailbox in 0..mailbox_count {
     @slots[mailbox] is none or @has_kept(mailbox, old self)
   }
 
   claim every mailbox in 0..mailbox_count { (old self).is_polled(mailbox) }
   claim every mailbox in 0..mailbox_count {
-    (old self).overstays(mailbox) or not Controller.withdraw(mailbox) called
+    (old self).overstays(mailbox, now) or not Controller.withdraw(mailbox) called
   }
 
   claim every id: Id {
@@ -364,20 +412,22 @@ fn Driver.clear_out<n>(edit self, now: Duration, edit report: Report) {
   claim is_balanced(self, report, old self, old report) and @alters_nothing(old self)
 
   for mailbox in 0..mailbox_count {
-    invariant report.count <= mailbox and report.count + @loaded_count() <= mailbox_count
-    invariant every done in 0..mailbox { not @overstays(done) }
+    invariant report.continues(old report)
+    invariant report.count <= old report.count + mailbox
+    invariant report.count + @loaded_count() <= old report.count + (old self).loaded_count()
+    invariant every done in 0..mailbox { not @overstays(done, now) }
     invariant @has_told_controller(old self)
     invariant @heeds_controller(old self, report)
     invariant every other in 0..mailbox_count { @slots[other] is none or not has_finished(other) }
-    invariant report.count == (old self).settled_count()
-    invariant (old self).reports_drops(report)
+    invariant report.count == old report.count + (old self).settled_count(now)
+    invariant (old self).reports_drops(report, now)
     invariant every other in 0..mailbox_count {
       @slots[other] is none or @has_kept(other, old self)
     }
 
     invariant every done in 0..mailbox { (old self).is_polled(done) }
     invariant every other in 0..mailbox_count {
-      (old self).overstays(other) or not Controller.withdraw(other) called
+      (old self).overstays(other, now) or not Controller.withdraw(other) called
     }
 
     invariant every id: Id {
@@ -394,10 +444,12 @@ fn Driver.clear_out<n>(edit self, now: Duration, edit report: Report) {
     invariant @alters_nothing(old self)
 
     if @slots[mailbox] is some(loaded) and not @may_stay(loaded, now) { @withdraw(mailbox) }
-    prove @has_kept(mailbox, old self) and not @overstays(mailbox) and report.count < mailbox_count
+    prove @has_kept(mailbox, old self)
+      and not @overstays(mailbox, now)
+      and report.count < max_receipts
     spec earlier = report
     @collect(mailbox, now, edit report)
-    prove report.count <= earlier.count + 1 and report.has_all(earlier)
+    prove report.count <= earlier.count + 1 and report.continues(earlier)
   }
 }
 
@@ -409,9 +461,9 @@ fn Driver.may_stay<n>(self, loaded: Loaded, now: Duration) -> Bool {
 // would otherwise go out ahead of it. It does that for an overdue one too, since only a search
 // could tell whether a message behind that one needs the mailboxes.
 fn Driver.refill<n>(edit self, now: Duration, edit report: Report) {
-  proved require report.count + @loaded_count() <= mailbox_count
-  proved require @none_overstays()
-  claim @none_overstays()
+  proved require report.count + @loaded_count() <= max_receipts
+  proved require @none_overstays(now)
+  claim @none_overstays(now)
   claim @has_told_controller(old self)
   claim if (old self).in_the_way_count() == mailbox_count { Controller.withdraw called }
   claim controller_calls() <= 12
@@ -419,14 +471,14 @@ fn Driver.refill<n>(edit self, now: Duration, edit report: Report) {
   claim @heeds_controller(old self, report)
   claim (old self).owns_all_finished()
   claim @marks_nothing(old self)
-  claim not @could_load() and @has_given_frames(old self)
+  claim not @could_load(now) and @has_given_frames(old self)
   claim every mailbox in 0..mailbox_count {
     (old self).is_in_the_way(mailbox) or not Controller.withdraw(mailbox) called
   }
 
-  claim report.count == old report.count + (old self).settled_count()
-  claim (old self).reports_drops(report)
-  claim report.has_all(old report)
+  claim report.count == old report.count + (old self).settled_count(now)
+  claim (old self).reports_drops(report, now)
+  claim report.continues(old report)
   claim is_balanced(self, report, old self, old report) and @alters_nothing(old self)
   claim every mailbox in 0..mailbox_count { not @is_in_the_way(mailbox) }
 
@@ -444,7 +496,7 @@ fn Driver.refill<n>(edit self, now: Duration, edit report: Report) {
         or not (@is_in_the_way(mailbox) or Controller.withdraw(mailbox) called)
     }
 
-    invariant report.count == old report.count + (old self).settled_count()
+    invariant report.count == old report.count + (old self).settled_count(now)
 
     // What's loaded here is never in the way, so it's never withdrawn in the same service.
     invariant every mailbox in 0..mailbox_count {
@@ -456,12 +508,12 @@ fn Driver.refill<n>(edit self, now: Duration, edit report: Report) {
     invariant controller_calls() <= 2 * move
     invariant steps() <= move * max_steps(n + mailbox_count)
     invariant move + @moves_left() <= 2 * mailbox_count
-    invariant report.count + @in_the_way_count() <= mailbox_count
+    invariant report.count + @in_the_way_count() <= max_receipts
 
     next = @waiting.first() else return
     if not @health.allows(next.id()) { return }
     if not next.is_overdue(now) and @mailbox_for(next.id()) is some(mailbox) {
-      @load_first(mailbox)
+      @load_first(mailbox, now)
     } else {
       mailbox = @least_urgent_behind(next.id()) else return
       @swap_out(mailbox, now, edit report)
@@ -504,13 +556,17 @@ fn Driver.least_urgent_behind<n>(self, id: Id) -> Mailbox? {
 }
 
 // Moves the first waiting message to a mailbox.
-fn Driver.load_first<n>(edit self, mailbox: Mailbox) {
+fn Driver.load_first<n>(edit self, mailbox: Mailbox, now: Duration) {
   proved require @slots[mailbox] is none
   proved require @waiting.size > 0 and @is_next_of_its_id(@waiting.messages()[0].frame)
+  proved require not @waiting.messages()[0].is_overdue(now)
 
-  // The controller only gets the oldest message with an identifier, once the one before is gone.
+  // The controller only gets the oldest message with an identifier, once the one before is gone,
+  // and never one that's overdue.
   claim before Controller.load(target, frame) {
-    old @slots[target] is none and (old self).is_next_of_its_id(frame)
+    old @slots[target] is none
+      and (old self).is_next_of_its_id(frame)
+      and not (old @waiting).messages()[0].is_overdue(now)
   }
 
   claim every ticket: Ticket { @copies(ticket) == (old self).copies(ticket) }
@@ -530,7 +586,7 @@ fn Driver.load_first<n>(edit self, mailbox: Mailbox) {
 // Withdraws the least urgent of the messages that are in the way.
 fn Driver.swap_out<n>(edit self, mailbox: Mailbox, now: Duration, edit report: Report) {
   proved require @is_in_the_way(mailbox) and @is_least_urgent(mailbox)
-  proved require report.count < mailbox_count
+  proved require report.count < max_receipts
   claim @moves_on(mailbox, old self)
   claim @moves_left() < (old self).moves_left()
     and @in_the_way_count() < (old self).in_the_way_count()
@@ -542,9 +598,9 @@ fn Driver.swap_out<n>(edit self, mailbox: Mailbox, now: Duration, edit report: R
 
   claim (@slots[mailbox] is none) == has_finished(mailbox)
   claim @slots[mailbox] is none or (@has_kept(mailbox, old self) and @is_withdrawing(mailbox))
-  claim @heeds_controller(old self, report) and (old self).reports_drops(report)
-  claim report.count == old report.count + Int((old self).is_settled(mailbox))
-  claim report.has_all(old report)
+  claim @heeds_controller(old self, report) and (old self).reports_drops(report, now)
+  claim report.count == old report.count + Int((old self).is_settled(mailbox, now))
+  claim report.continues(old report)
   claim is_balanced(self, report, old self, old report) and @alters_nothing(old self)
   claim controller_calls() <= 2 and steps() <= max_steps(n + mailbox_count)
 
@@ -557,7 +613,7 @@ fn Driver.swap_out<n>(edit self, mailbox: Mailbox, now: Duration, edit report: R
 // Begins to withdraw a mailbox's message, unless that has already begun.
 fn Driver.withdraw<n>(edit self, mailbox: Mailbox) {
   claim every ticket: Ticket { @copies(ticket) == (old self).copies(ticket) }
-  claim @alters_nothing(old self)
+  claim @alters_nothing(old self) and @loaded_count() == (old self).loaded_count()
 
   if edit @slots[mailbox] is some(loaded) and not loaded.is_withdrawing {
     loaded.is_withdrawing = true
@@ -568,7 +624,7 @@ fn Driver.withdraw<n>(edit self, mailbox: Mailbox) {
 // Frees a mailbox if the controller has finished with it. A withdrawal may have come too late, so
 // only the controller's word says whether a message left.
 fn Driver.collect<n>(edit self, mailbox: Mailbox, now: Duration, edit report: Report) {
-  proved require @slots[mailbox] is none or report.count < mailbox_count
+  proved require @slots[mailbox] is none or report.count < max_receipts
   claim report.count + @loaded_count() <= old report.count + (old self).loaded_count()
   claim is_balanced(self, report, old self, old report) and @alters_nothing(old self)
 

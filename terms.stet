@@ -15,7 +15,7 @@ pub spec fn Driver.copies<n>(self, ticket: Ticket) -> Int {
     + Int(@slots[2]?.message.ticket == ticket)
 }
 
-// It's waiting or in a mailbox, with just this ticket, frame and kind.
+// It's waiting or in a mailbox, with just this ticket, frame, kind and deadline.
 spec fn Driver.holds<n>(self, message: Message) -> Bool {
   opaque
 
@@ -38,10 +38,9 @@ pub spec fn Report.copies(self, ticket: Ticket) -> Int {
   @receipts().count(receipt => receipt.ticket == ticket)
 }
 
-spec fn Report.has_all(self, earlier: Report) -> Bool {
-  every receipt: Receipt {
-    if earlier.receipts().has(receipt) { @receipts().has(receipt) }
-  }
+// It begins with the earlier report's receipts.
+spec fn Report.continues(self, earlier: Report) -> Bool {
+  earlier.count <= @count and every at in 0..earlier.count { @items[at] == earlier.items[at] }
 }
 
 // Whatever the driver no longer holds has been added to the report.
@@ -73,6 +72,49 @@ spec fn is_reading(message: Message?, id: Id) -> Bool {
 
 spec fn is_sent(receipt: Receipt) -> Bool { receipt.outcome == :sent }
 
+// Deadlines.
+
+// The receipt is that of a waiting message that's overdue.
+spec fn Driver.may_expire<n>(self, receipt: Receipt, now: Duration) -> Bool {
+  any message: Message {
+    @waiting.holds(message) and message.is_overdue(now) and receipt == message.receipt(:expired)
+  }
+}
+
+// The report begins with this many receipts for overdue messages that were waiting. That's all of
+// them, or as many as a service may expire.
+spec fn Driver.reports_expiries<n>(self, report: Report, count: Int, now: Duration) -> Bool {
+  0 <= count <= min(max_expiries, report.count)
+    and (every at in 0..count { @may_expire(report.items[at], now) })
+    and (count == max_expiries or every message: Message {
+      if @waiting.holds(message) and message.is_overdue(now) {
+        report.receipts()[..count].has(message.receipt(:expired))
+      }
+    })
+}
+
+// Errors need a service at this time, or it's the deadline of a message that has yet to be stopped.
+spec fn Driver.is_waiting_for<n>(self, time: Duration) -> Bool {
+  @health.wake_at() == time
+    or (any message in @waiting.messages() { message.deadline == time })
+    or any slot in @slots {
+      slot is some(loaded) and not loaded.is_withdrawing and loaded.message.deadline == time
+    }
+}
+
+// It's the earliest such time, or `now` if that has passed.
+spec fn Driver.is_time_to_wake<n>(self, wake_at: Duration?, now: Duration) -> Bool {
+  opaque
+
+  match wake_at {
+    none => every time: Duration { not @is_waiting_for(time) }
+    some(wake) => (any time: Duration { @is_waiting_for(time) and wake == max(time, now) })
+      and every time: Duration {
+        if @is_waiting_for(time) { wake <= max(time, now) }
+      }
+  }
+}
+
 // Urgency.
 
 spec fn is_behind(slot: Loaded?, id: Id) -> Bool {
@@ -88,6 +130,16 @@ spec fn Driver.is_in_the_way<n>(self, mailbox: Mailbox) -> Bool {
 
 spec fn Driver.in_the_way_count<n>(self) -> Int {
   Int(@is_in_the_way(0)) + Int(@is_in_the_way(1)) + Int(@is_in_the_way(2))
+}
+
+// A waiting message that isn't overdue is more urgent than those in all three mailboxes, and none
+// of them is being withdrawn.
+spec fn Driver.is_blocked<n>(self, now: Duration) -> Bool {
+  any message: Message {
+    @waiting.holds(message)
+      and not message.is_overdue(now)
+      and every slot in @slots { is_behind(slot, message.id()) }
+  }
 }
 
 // It's the least urgent of the messages that aren't being withdrawn.
@@ -111,22 +163,24 @@ spec fn Driver.moves_left<n>(self) -> Int {
   2 * @in_the_way_count() + mailbox_count - @loaded_count()
 }
 
-// The message is outdated, canceled or held back by errors, and its withdrawal hasn't begun.
-spec fn Driver.overstays<n>(self, mailbox: Mailbox) -> Bool {
+// The message is outdated, canceled, overdue or held back by errors, and its withdrawal hasn't
+// begun.
+spec fn Driver.overstays<n>(self, mailbox: Mailbox, now: Duration) -> Bool {
   @slots[mailbox] is some(loaded)
     and not loaded.is_withdrawing
-    and (loaded.drop_reason is not none or not @health.allows(loaded.message.id()))
+    and (@is_unwanted(mailbox, now) or not @health.allows(loaded.message.id()))
 }
 
-spec fn Driver.none_overstays<n>(self) -> Bool {
-  not @overstays(0) and not @overstays(1) and not @overstays(2)
+spec fn Driver.none_overstays<n>(self, now: Duration) -> Bool {
+  not @overstays(0, now) and not @overstays(1, now) and not @overstays(2, now)
 }
 
 // Keeping the mailboxes busy.
 
 // There's a mailbox for the most urgent waiting message, and no reason to keep it out.
-spec fn Driver.could_load<n>(self) -> Bool {
+spec fn Driver.could_load<n>(self, now: Duration) -> Bool {
   @waiting.messages().first() is some(next)
+    and not next.is_overdue(now)
     and @health.allows(next.frame.id)
     and @loaded_count() < mailbox_count
     and not @has_loaded(next.frame.id)
@@ -149,9 +203,9 @@ spec fn Driver.is_polled<n>(self, mailbox: Mailbox) -> Bool {
 }
 
 // What errors keep out of the mailboxes. This goes by the controller's word, the settings and the
-// report, so that `Health.allows` can be held to it.
-spec fn is_held_back(id: Id, errors: Errors, settings: Settings, report: Report) -> Bool {
-  errors.is_bus_off or (id > settings.last_critical and report.wake_at is not none)
+// end of any pause, so that `Health.allows` can be held to it.
+spec fn is_held_back(id: Id, errors: Errors, settings: Settings, pause_end: Duration?) -> Bool {
+  errors.is_bus_off or (id > settings.last_critical and pause_end is not none)
 }
 
 // Reasons for a withdrawal.
@@ -168,9 +222,9 @@ spec fn Driver.got_back<n>(self, mailbox: Mailbox, id: Id) -> Bool {
 }
 
 // The message is unwanted or held back by errors, or a more urgent one needs to go first.
-spec fn Driver.has_to_yield<n>(self, mailbox: Mailbox, health: Health) -> Bool {
+spec fn Driver.has_to_yield<n>(self, mailbox: Mailbox, health: Health, now: Duration) -> Bool {
   @slots[mailbox] is some(loaded)
-    and (loaded.drop_reason is not none
+    and (@is_unwanted(mailbox, now)
       or not health.allows(loaded.message.frame.id)
       or @waiting.has_ahead_of(loaded.message.frame.id)
       or @got_back_ahead_of(loaded.message.frame.id))
@@ -227,23 +281,29 @@ spec fn Driver.heeds_controller<n>(self, before: Driver<n>, report: Report) -> B
 }
 
 // The controller has sent this mailbox's message, or has given back one that's no longer wanted.
-spec fn Driver.is_settled<n>(self, mailbox: Mailbox) -> Bool {
-  Controller.status(mailbox) returned :sent or @is_given_up(mailbox)
+spec fn Driver.is_settled<n>(self, mailbox: Mailbox, now: Duration) -> Bool {
+  Controller.status(mailbox) returned :sent or @is_given_up(mailbox, now)
 }
 
-spec fn Driver.is_given_up<n>(self, mailbox: Mailbox) -> Bool {
-  @drop_reason(mailbox) is not none and Controller.status(mailbox) returned :withdrawn
+spec fn Driver.is_given_up<n>(self, mailbox: Mailbox, now: Duration) -> Bool {
+  @is_unwanted(mailbox, now) and Controller.status(mailbox) returned :withdrawn
 }
 
-spec fn Driver.settled_count<n>(self) -> Int {
-  Int(@is_settled(0)) + Int(@is_settled(1)) + Int(@is_settled(2))
+spec fn Driver.is_unwanted<n>(self, mailbox: Mailbox, now: Duration) -> Bool {
+  @slots[mailbox] is some(loaded)
+    and (loaded.drop_reason is not none or loaded.message.is_overdue(now))
 }
 
-// Each message that was given up has a receipt with the reason that it was marked with.
-spec fn Driver.reports_drops<n>(self, report: Report) -> Bool {
+spec fn Driver.settled_count<n>(self, now: Duration) -> Int {
+  Int(@is_settled(0, now)) + Int(@is_settled(1, now)) + Int(@is_settled(2, now))
+}
+
+// Each message that was given up has a receipt with the reason that it was marked with, or
+// `expired` if it has no mark.
+spec fn Driver.reports_drops<n>(self, report: Report, now: Duration) -> Bool {
   every mailbox in 0..mailbox_count {
-    if @slots[mailbox] is some(loaded) and loaded.drop_reason is some(reason) {
-      report.receipts().has(loaded.message.receipt(reason))
+    if @slots[mailbox] is some(loaded) and @is_unwanted(mailbox, now) {
+      report.receipts().has(loaded.message.receipt(loaded.drop_reason else :expired))
         or not Controller.status(mailbox) returned :withdrawn
     }
   }
