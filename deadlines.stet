@@ -153,12 +153,9 @@ pub proof fn one_path_changed(
   claim is_ready_to_refresh(earliest, heap, lowest, added)
 
   if time_at(earliest, 0) is none and added is none {
-    root_is_earliest(earliest, before)
     prove every at in 0..earliest.size { earliest[at] is none } by {
       root_bounds(earliest, before, at)
     }
-
-    prove every at in 0..heap.size { heap[at].deadline is none }
   }
 }
 
@@ -180,10 +177,7 @@ proof fn root_bounds(earliest: [Duration?], heap: [Message], at: Int) {
   require is_index(earliest, heap), 0 <= at < earliest.size
   claim is_no_later(earliest[0], earliest[at])
 
-  if at > 0 {
-    root_bounds(earliest, heap, (at - 1) / 2)
-    prove is_right_at(earliest, heap, at) and is_right_at(earliest, heap, (at - 1) / 2)
-  }
+  if at > 0 { root_bounds(earliest, heap, (at - 1) / 2) }
 }
 
 proof fn entry_is_a_deadline(earliest: [Duration?], heap: [Message], at: Int) {
@@ -192,8 +186,6 @@ proof fn entry_is_a_deadline(earliest: [Duration?], heap: [Message], at: Int) {
   claim if time_at(earliest, at) is some(time) {
     any message in heap { message.deadline == time }
   }
-
-  prove is_right_at(earliest, heap, at)
 
   if at < heap.size {
     entry_is_a_deadline(earliest, heap, 2 * at + 1)

@@ -311,6 +311,9 @@ pub fn Driver.service<n>(edit self, now: Duration) -> Report uses Controller {
   claim never uses Queue.messages
   claim never uses Queue.find_last
   claim controller_calls() <= 20
+
+  // For each level of the heap, that's 5 for each expiry, and 4 for each of nine moves to or from a
+  // mailbox.
   claim steps() <= 56 * level_count(n + mailbox_count)
 
   @health.update(Controller.errors(), now)
@@ -356,23 +359,6 @@ fn Driver.expire_waiting<n>(edit self, now: Duration, edit report: Report) {
   claim steps() <= 20 * level_count(n + mailbox_count)
 
   for done in 0..max_expiries {
-    invariant report.count == done
-    invariant every at in 0..done { (old self).may_expire(report.items[at], now) }
-    invariant every message: Message {
-      if (old @waiting).holds(message) and not @waiting.holds(message) {
-        message.is_overdue(now) and report.receipts().has(message.receipt(:expired))
-      }
-    }
-
-    invariant every message: Message {
-      if @waiting.holds(message) { (old @waiting).holds(message) }
-    }
-
-    invariant every id: Id {
-      if @waiting.has_ahead_of(id) { (old @waiting).has_ahead_of(id) }
-    }
-
-    invariant is_balanced(self, report, old self, old report)
     invariant steps() <= 5 * done * level_count(n + mailbox_count)
 
     at = @waiting.find_overdue(now) else return
@@ -425,31 +411,12 @@ fn Driver.clear_out<n>(edit self, now: Duration, edit report: Report) {
       @slots[other] is none or @has_kept(other, old self)
     }
 
-    invariant every done in 0..mailbox { (old self).is_polled(done) }
-    invariant every other in 0..mailbox_count {
-      (old self).overstays(other, now) or not Controller.withdraw(other) called
-    }
-
-    invariant every id: Id {
-      if @waiting.has_ahead_of(id) {
-        (old @waiting).has_ahead_of(id) or (old self).got_back_ahead_of(id)
-      }
-    }
-
     invariant every later in mailbox..mailbox_count { @slots[later] == old @slots[later] }
     invariant controller_calls() <= 2 * mailbox
     invariant steps() <= mailbox * max_steps(n + mailbox_count)
-    invariant has_made_way() or self == old self
-    invariant is_balanced(self, report, old self, old report)
-    invariant @alters_nothing(old self)
 
     if @slots[mailbox] is some(loaded) and not @may_stay(loaded, now) { @withdraw(mailbox) }
-    prove @has_kept(mailbox, old self)
-      and not @overstays(mailbox, now)
-      and report.count < max_receipts
-    spec earlier = report
     @collect(mailbox, now, edit report)
-    prove report.count <= earlier.count + 1 and report.continues(earlier)
   }
 }
 

@@ -31,7 +31,7 @@ pub fn Queue.first<n>(self) -> Message? {
 
   // No message goes before its parent, and so none goes before the root.
   prove every at in 0..@size { not @items[at].goes_before(@items[0]) } by {
-    root_is_first(@messages(), at)
+    root_is_first(@messages(), at)  // By induction up the heap.
   }
 
   @items[..@size].first()
@@ -176,6 +176,7 @@ fn sift_up(edit heap: [Message], start: Size, message: Message) {
 
   var hole = start
   while hole > 0 {
+    // Only the path from `start` to the root changes, so that's all that `refresh` has to redo.
     invariant is_on_path(hole, start) and is_same_off_path(heap, old heap, start)
     invariant steps() + level_count(hole + 1) <= level_count(heap.size)
     invariant is_ordered_around(heap, hole) and fits_over_children(heap, hole, message)
@@ -201,6 +202,7 @@ fn sift_down(edit heap: [Message], start: Size, message: Message) -> Size {
 
   var hole = start
   while hole < heap.size / 2 {
+    // Here it's the path from the hole to the root.
     invariant is_same_off_path(heap, old heap, hole)
     invariant steps() <= 2 * (level_count(hole + 1) - 1)
     invariant is_ordered_around(heap, hole) and fits_under_parent(heap, hole, message)
