@@ -32,12 +32,9 @@ None.
 **Deadlines**
 - A message without a deadline waits through any outage, and may leave late.
 - A deadline changes neither a message's urgency nor its place among those with its identifier. It stays with the message through withdrawals, pauses and outages. A new reading has only its own.
-- A message is overdue at a service whose time is at or after its deadline. One that's waiting then expires, wherever it is in the queue, also in a pause or an outage. One in a mailbox is withdrawn, and expires if it comes back.
 - One in a mailbox that's canceled or replaced gets that result rather than "expired", whether that was before or after its deadline.
 - Only a service judges time. A deadline that's already past is accepted, and until it has its result, an overdue message takes room and can be replaced, evicted or canceled.
 - An expiry doesn't count as a sent message, and moves no pause or restart.
-- A report asks to be woken at the earliest of these, but never before its own time: the end of a pause or the next restart, the deadline of a waiting message, and that of one in a mailbox whose withdrawal hasn't begun.
-- A service expires only a fixed number of waiting messages. A message that isn't overdue waits for further services only behind an overdue one that's at least as urgent.
 - While an overdue message is left at the front of the queue, less urgent ones are withdrawn, in case a message behind it needs their mailboxes. They go out later, unless they expire first.
 
 **Errors**

@@ -1,5 +1,5 @@
 # mailboxes
-A transmit driver for a CAN controller that has three mailboxes, so that a scooter's brake message never sits behind dashboard chatter. It queues messages by urgency, withdraws those that are in the way, replaces outdated readings, backs off from errors and rejoins the bus after being forced off. It needs no heap, and comes with a simulated bus.
+A transmit driver for a CAN controller that has three mailboxes, so that a scooter's brake message never sits behind dashboard chatter. It queues messages by urgency, withdraws those that are in the way, replaces outdated readings, expires those that miss a deadline, backs off from errors and rejoins the bus after being forced off. It needs no heap, and comes with a simulated bus.
 
 ## Using it
 Add it with `stet add PATH scooter/mailboxes`, where PATH is this folder.
@@ -20,7 +20,8 @@ fn main() {
     if reading.dropped is some(receipt) { print_receipt(receipt) }
   }
 
-  brake = driver.send(Frame(Id.standard(0x010), [1]))
+  // If the brake can't leave within 50 ms, it expires.
+  brake = driver.send(Frame(Id.standard(0x010), [1]), deadline: bus.now + 50ms)
   if brake.dropped is some(receipt) { print_receipt(receipt) }
 
   while bus.now < 1s {
@@ -31,21 +32,29 @@ fn main() {
   }
 }
 ```
-That prints `0x400 replaced`, `0x010 sent` and `0x400 sent`. For a longer ride, with a lost race and an outage, run `stet build demo/main.stet -o tmp/demo && tmp/demo`.
+That prints `0x400 replaced`, `0x010 sent` and `0x400 sent`. For a longer ride, with a lost race, an outage and an expiry, run `stet build demo/main.stet -o tmp/demo && tmp/demo`.
 
 | Call | What it does |
 |-|-|
 | `Driver<n>(settings)` | Makes a driver with room for n waiting messages, besides the three in mailboxes. |
 | `send(frame)` | Queues an event, and returns its ticket. In a full queue it evicts a less urgent message, or fails with `Full` if there's none. |
 | `send(frame, :reading)` | The same, but it also replaces the last reading with that identifier, if that can still be stopped. |
+| `send(frame, deadline: time)` | Gives an event or a reading a deadline, on the clock that you pass to `service`. |
 | `cancel(ticket)` | Stops a message, unless it's too late. |
 | `service(now)` | Does all the work with the controller. Call it at each interrupt, including those for errors, after sending or canceling, and at the last report's `wake_at`. |
 
-Every accepted message gets one receipt: `sent`, `replaced`, `evicted` or `canceled`. It's returned by the call that settled it, so look at what `send` and `cancel` return as well as at each report.
+Every accepted message gets one receipt: `sent`, `replaced`, `evicted`, `canceled` or `expired`. It's returned by the call that settled it, so look at what `send` and `cancel` return as well as at each report.
 
 For a real controller, provide the five operations of the `Controller` port in can.stet. It needs an interrupt when a frame has left, when a withdrawal finishes, and at each error. If it lacks one of those, also call `service` from a timer. Otherwise your brake can wait for ever on a withdrawal that the driver never hears the end of.
 
 Calls on one driver mustn't overlap, so mask the interrupt around those that you make outside its handler.
+
+### Deadlines
+A message is overdue at a service whose time is at or after its deadline. If it's waiting, it expires, even in a pause or an outage. If it's in a mailbox, it's withdrawn, and expires unless it leaves anyway. `wake_at` covers deadlines, so you need no timer of your own for them.
+
+A service expires at most **4** waiting messages (`max_expiries`), so a report holds up to 7 receipts. While more are overdue, `wake_at` is the service's own time, so service again at once, and don't set a timer that would miss a time that has passed. Meanwhile a message waits only behind an overdue one that's at least as urgent.
+
+**How late can a sent message be?** A frame that has started can't be stopped. So it can arrive up to one frame's time after its deadline: at 500 kbit/s, that's 130 µs for a standard frame with one byte, and 320 µs for the longest. Add the time from the deadline until the controller acts on the withdrawal, which is how late you call `service`, how long that takes, and any delay in the controller. If you don't call it, nothing is withdrawn.
 
 ### Errors
 | Setting | Default | Meaning |
@@ -60,9 +69,9 @@ These hold whatever the controller answers, as long as it does answer. They're p
 
 **Urgency**
 - **The lower of two identifiers in one format is the more urgent.** Between formats, only the top 11 of an extended identifier's 29 bits count, and the standard one wins a tie. That's how CAN does it, so `Id.extended(0x400)` outranks a brake at `Id.standard(0x010)`. `last_critical` is compared in the same way.
-- **Chatter gives way.** After a service, any message in a mailbox that's less urgent than a waiting one is being withdrawn. If all three were in the way, that service asked for a withdrawal, or found that one had already finished.
-- **Mailboxes don't stand empty.** A service leaves the next message waiting only if all three are in use, one holds the same identifier, or errors hold it back.
-- **Nothing is withdrawn without a reason.** It was replaced or canceled, errors hold it back, or a more urgent message was waiting.
+- **Chatter gives way.** After a service, any message in a mailbox that's less urgent than a waiting one is being withdrawn. If all three were in the way of one that isn't overdue, that service asked for a withdrawal, or found that one had already finished.
+- **Mailboxes don't stand empty.** A service leaves the next message waiting only if all three are in use, one holds the same identifier, errors hold it back, or it's overdue.
+- **Nothing is withdrawn without a reason.** It was replaced or canceled, it's overdue, errors hold it back, or a more urgent message was waiting, even an overdue one.
 - **Chatter can't fill the queue against you.** A message is refused only when n at least as urgent are waiting. Only the least urgent is evicted, and only from a full queue for a more urgent one.
 - **Messages that share an identifier reach the controller oldest first,** and one at a time.
 
@@ -73,13 +82,19 @@ These hold whatever the controller answers, as long as it does answer. They're p
 - **No message is lost, altered or reported twice.** After each call, every message that the driver held either is still held as it was, or has had one receipt.
 - **A frame reads back as you built it,** with the same number, format and payload.
 
+**Deadlines**
+- **Nothing stale is handed to the controller.** A service never loads an overdue message, and never leaves one in a mailbox unless the controller has been asked for it.
+- **A receipt says `expired` only of an overdue message** that was waiting, or that the controller gave back. One that's given back overdue always expires, unless it was canceled or replaced, and then it gets that result.
+- **A service expires every overdue message that was waiting, or 4 of them** if there are more.
+- **`wake_at` is the earliest time that's needed,** but never before the service's own. That's the end of a pause or the time for a restart, the deadline of a waiting message, or that of one in a mailbox whose withdrawal hasn't begun.
+
 **Errors**
 - **A critical message is never paused.** Errors hold it back only while the controller says that it's off the wire.
-- **Other messages pause when an error counter climbs to 96 or beyond,** and at no other time on the wire. The pause ends between 1 and 16 times `pause` after the last such climb, and the report's `wake_at` says when.
-- **A controller that's forced off is restarted.** The service that finds it off gives a `wake_at` that's `restart_delay` later, doubled for each outage that was found since a message was last sent, up to 16 times as long. If it's still off, the first service from then on restarts it, and that's repeated after each `rejoin_poll`.
+- **Other messages pause when an error counter climbs to 96 or beyond,** and at no other time on the wire. The pause ends between 1 and 16 times `pause` after the last such climb, and the report's `wake_at` says when, unless a deadline comes first.
+- **A controller that's forced off is restarted.** The service that finds it off plans a restart for `restart_delay` later, doubled for each outage that was found since a message was last sent, up to 16 times as long. If it's still off, the first service from then on restarts it, and that's repeated after each `rejoin_poll`.
 
 **Work**
-- **A service ends, having made at most 20 calls to the controller,** and at most 18 comparisons for each level of the heap, which is 108 for a `Driver<32>`. Other work isn't counted, and no limit is proved for `send` or `cancel`, which may search the whole queue.
+- **A service ends, having made at most 20 calls to the controller,** and at most 56 steps for each level of the heap, however many messages are overdue. That's 336 for a `Driver<32>`, and 728 for a `Driver<4096>`. A step compares two messages, or looks at the deadlines at one place in the heap. Other work isn't counted, and no limit is proved for `send` or `cancel`, which may search the whole queue.
 - The compiler checks that a service never calls `Queue.messages` or `Queue.find_last`, which are how the driver searches its queue, and that a `Driver<32>` on the simulated controller never allocates.
 
 No index or sum in the driver can go out of range, apart from its 63-bit count of tickets. That's checked at run time, as are the identifiers, payload sizes and delays that you pass in.
@@ -88,20 +103,23 @@ No index or sum in the driver can go out of range, apart from its 63-bit count o
 The proofs are about one call at a time, and stop at the `Controller` port. So these are only tested:
 - That every message does get its result in the end, and that the driver does get back on the wire, if it's serviced only at interrupts and when it asks.
 - That what crosses the wire agrees with the receipts, and is in the right order.
+- How late a sent message can be. With prompt services, no frame starts at or after its deadline.
 - The exact doubling of pauses, and that an outage ends one.
-- Which of several equally urgent messages is evicted, and which of several mailboxes is withdrawn first.
-- That a service doesn't search the queue in some other way. test/ceiling.stet checks that the slowest of 2,000 random services of a `Driver<65536>` takes at most a quarter as long as one search.
+- Which of several equally urgent messages is evicted, which of several mailboxes is withdrawn first, and that overdue messages at the front of the queue expire before others.
+- That a service doesn't search the queue in some other way. test/ceiling.stet checks that the slowest of 2,000 random services of a `Driver<65536>` takes at most a quarter as long as one search, both without deadlines and with most of the queue overdue.
 - The simulator.
 
-Random rides compare the driver with a plain model and with what crossed the wire, while the bus moves between any two register accesses. The model judges each load, withdrawal, restart and `wake_at`, in noise too. The rides use random settings, and capacities of 1, 6 and 32.
+Random rides compare the driver with a plain model and with what crossed the wire, while the bus moves between any two register accesses. The model judges each load, withdrawal, expiry, restart and `wake_at`, in noise too. The rides use random settings and deadlines, and capacities of 1, 6 and 32.
 
 It hasn't run on hardware. The simulator works in whole frames, and all nodes agree on whether one arrived. On a real CAN bus, an error in a frame's last bit can make the controller repeat one that a receiver has already accepted.
 
 ## Speed
 bench/main.stet times the driver with its queue nearly full. These are from an x86-64 server. A service never searches the queue, but replacing, evicting and canceling do.
 
-| n | Three sends, and a service that reloads all three mailboxes | Three evictions, and a service that swaps all three | Replacing a reading |
-|-|-|-|-|
-| 32 | 110 ns | 240 ns | 10 ns |
-| 256 | 130 ns | 560 ns | 60 ns |
-| 4096 | 190 ns | 3,600 ns | 820 ns |
+| n | Three sends, and a service that reloads all three mailboxes | Three evictions, and a service that swaps all three | Four sends, and a service that expires four and swaps all three | Replacing a reading |
+|-|-|-|-|-|
+| 32 | 110 ns | 300 ns | 620 ns | 14 ns |
+| 256 | 150 ns | 700 ns | 1,000 ns | 70 ns |
+| 4096 | 230 ns | 5,800 ns | 1,500 ns | 1,000 ns |
+
+The one that expires four is the slowest kind of service, and there every message has a deadline. In the other columns none has.

@@ -20,7 +20,7 @@ pub fn refresh(edit earliest: [Duration?], heap: [Message], lowest: Size, added:
   claim is_index(earliest, heap)
   claim visits() <= level_count(earliest.size)
 
-  // A caller who gives no deadlines doesn't pay for them.
+  // While no message has a deadline, there's nothing to redo.
   if earliest[0] is none and added is none { return }
 
   var at = lowest
