@@ -11,6 +11,8 @@ None.
 5. An interrupt's work has a fixed ceiling, whatever is waiting or overdue, and whatever the controller does.
 6. Being forced off the wire loses no message, and the driver comes back by itself.
 7. Nothing stale is put on the wire. A service never hands the controller an overdue message, and never leaves one in a mailbox unless its withdrawal has begun.
+8. A record is accepted whole, or the driver is left just as it was.
+9. Each frame of a record has the identifier, the payload and the deadline that I gave.
 
 ## Other rules that a user would notice
 **The bus**
@@ -28,6 +30,11 @@ None.
 - A reading never replaces an event, and a new reading goes behind the events that share its identifier.
 - A reading that's refused doesn't outdate the one before it. One that's accepted does, even if it's later evicted or canceled, or expires.
 - No room is kept for a new reading. In a full queue it's refused, or evicts another message, even if the reading that it outdates is in a mailbox. If it's evicted itself, neither reading may go out, and each has its receipt.
+
+**Records**
+- A record is accepted exactly when its frames would all be, if they were sent one by one as events. So in a busy queue it evicts less urgent messages, one for each frame that finds no free place, and the call returns their receipts. If there are too few of those, it evicts none.
+- No payloads, more than eight, or one of more than eight bytes is a panic, even in a full queue. It comes before any frame is queued.
+- An accepted frame can be evicted like any event, and a record's last frame is the first to go.
 
 **Deadlines**
 - A message without a deadline waits through any outage, and may leave late.
