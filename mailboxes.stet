@@ -9,7 +9,7 @@ part terms
 
 must only panic explicitly
 
-import ./can { Controller, Errors, Frame, Id, Mailbox, mailbox_count }
+import ./can { Controller, Errors, Frame, Id, Mailbox, mailbox_count, max_payload_size }
 import ./deadlines { sooner }
 import ./health { Health }
 import ./message as messages { Message, blank }
@@ -27,10 +27,38 @@ pub const max_expiries = 4
 
 const max_receipts = max_expiries + mailbox_count
 
+// The most frames in one record.
+pub const max_record_frames = 8
+
 // The result of a `send`. If an earlier message gave up its place, `dropped` is that one's receipt.
 pub data Accepted { ticket: Ticket, dropped: Receipt? }
 
-// The queue is full of messages that are at least as urgent as the new one.
+// The result of a `send_record`.
+pub type AcceptedRecord {
+  ticket_items: [Ticket; max_record_frames] = [blank.ticket; max_record_frames],
+  ticket_count: Size = 0,
+  dropped_items: [Receipt; max_record_frames] = [blank.receipt(:evicted); max_record_frames],
+  dropped_count: Size = 0,
+} where dropped_count <= ticket_count <= max_record_frames
+
+// A ticket for each frame, in the order of the payloads.
+pub fn AcceptedRecord.tickets(self) -> [Ticket] { @ticket_items[..@ticket_count] }
+
+// The receipts of the less urgent messages that were evicted to make room.
+pub fn AcceptedRecord.dropped(self) -> [Receipt] { @dropped_items[..@dropped_count] }
+
+fn AcceptedRecord.add(edit self, accepted: Accepted) {
+  require @ticket_count < max_record_frames
+
+  @ticket_items[@ticket_count] = accepted.ticket
+  @ticket_count += 1
+  if accepted.dropped is some(receipt) {
+    @dropped_items[@dropped_count] = receipt
+    @dropped_count += 1
+  }
+}
+
+// The queue has no room for the new message or record, beside those that are at least as urgent.
 pub data Full {}
 
 Full is Shown {
@@ -198,6 +226,32 @@ fn Driver.displaced_by<n>(self, message: Message) -> (Size, Outcome)? {
   last = @waiting.find_last()
   if @waiting.messages()[last].id() <= message.id() { fail Full {} }
   (last, :evicted)
+}
+
+// Queues an event for each of one to eight payloads, in order, or fails and changes nothing. From
+// then on they're separate messages, so some may be sent and others not.
+pub fn Driver.send_record<n>(
+  edit self,
+  id: Id,
+  payloads: [[u8]],
+  deadline: Duration? = none,
+) -> AcceptedRecord fails Full {
+  require 1 <= payloads.size <= max_record_frames
+  require payloads.all(payload => payload.size <= max_payload_size)
+
+  if not @has_room_for(payloads.size, id) { fail Full {} }
+
+  var record = AcceptedRecord {}
+  for payload in payloads { record.add(@send(Frame(id, payload), :event, deadline)) }
+  record
+}
+
+// Whether `send` would accept this many events in a row. Each takes a free place, or else that of a
+// less urgent message. The queue is only searched if there are too few free places.
+fn Driver.has_room_for<n>(self, count: Size, id: Id) -> Bool {
+  // Messages that came back from the mailboxes can take the queue past n.
+  free = max(n - @waiting.size, 0)
+  count <= free or count - free <= @waiting.messages().count(other => other.id() > id)
 }
 
 // Gives up on a message, and returns its receipt if it was still waiting. If it's in a mailbox, a

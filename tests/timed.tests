@@ -1,5 +1,5 @@
 // A driver on a simulated bus, for the tests that say when each result comes.
-import ../can { Controller, Errors, Frame }
+import ../can { Controller, Errors, Frame, Id }
 import ../mailboxes { Driver, Kind, Outcome, Receipt, Ticket }
 import ../simulator { Bus }
 import ./rig { settings }
@@ -22,6 +22,19 @@ fn Timed.log<n>(edit self, receipt: Receipt) {
 pub fn Timed.send<n>(edit self, message: Frame, deadline: Duration? = none, kind: Kind = :event) {
   if @driver.send(message, kind, deadline).dropped is some(receipt) { @log(receipt) }
   if not @services.is_empty() { @service() }
+}
+
+// Returns the numbers of the record's tickets.
+pub fn Timed.send_record<n>(
+  edit self,
+  id: Id,
+  payloads: [[u8]],
+  deadline: Duration? = none,
+) -> List<Int> {
+  record = @driver.send_record(id, payloads, deadline)
+  for receipt in record.dropped() { @log(receipt) }
+  if not @services.is_empty() { @service() }
+  record.tickets().map(ticket => Int(ticket))
 }
 
 pub fn Timed.cancel<n>(edit self, ticket: Int) {
@@ -47,3 +60,7 @@ pub fn Timed.errors<n>(edit self) -> Errors {
 }
 
 pub fn Timed.delivered<n>(self) -> List<Frame> { @bus.delivered.map(sent => sent.frame) }
+
+pub fn Timed.arrivals<n>(self) -> List<(Frame, Duration)> {
+  @bus.delivered.map(sent => (sent.frame, sent.end))
+}
