@@ -81,6 +81,15 @@ pub fn Model.send(edit self, frame: Frame, kind: Kind, deadline: Duration?) -> A
   Accepted { ticket: new.ticket, dropped: @owed.pop() }
 }
 
+// Returns none if the record should be refused. Its frames are tried on a copy of the model, which
+// is kept only if they're all accepted.
+pub fn Model.send_record(edit self, frames: [Frame], deadline: Duration?) -> List<Accepted>? {
+  var trial = copy self, accepted = List<Accepted>()
+  for frame in frames { accepted.push(try trial.send(frame, :event, deadline)) }
+  self = trial
+  accepted
+}
+
 fn are_one_reading(a: Entry, b: Entry) -> Bool {
   (a.kind, b.kind) == (:reading, :reading) and a.frame.id == b.frame.id
 }

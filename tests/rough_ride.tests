@@ -24,6 +24,7 @@ const longest_frame = 240us
 data Conditions {
   is_noisy: Bool,
   has_deadlines: Bool,
+  has_records: Bool,
   has_slow_registers: Bool,
   has_slow_withdrawals: Bool,
   drops_frames_when_off: Bool,
@@ -118,6 +119,9 @@ type Ride<n> {
 
   // How many services have left overdue messages for the next.
   backlogs: Int = 0,
+
+  refused_records: Int = 0,
+  evictions_by_records: Int = 0,
 }
 
 fn Ride.new<n>(settings: Settings, conditions: Conditions, seed: u32) -> Ride<n> {
@@ -147,6 +151,35 @@ fn Ride.send<n>(edit self, id: Id, kind: Kind) {
   if accepted?.dropped is some(receipt) { @receipts.push(receipt) }
 }
 
+fn Ride.send_record<n>(edit self, id: Id, count: Size) {
+  payloads = List.filled_by(count, at => u32(@world.model.accepted_count + at).be_bytes())
+  deadline = @random_deadline()
+  expected = @world.model.send_record(payloads.map(payload => Frame(id, payload)), deadline)
+  record = @driver.send_record(id, payloads.map(payload => payload[..]), deadline) catch _ {
+    expect expected is none
+    @refused_records += 1
+    return
+  }
+
+  sends = expected else panic("the record should have been refused")
+  expect record.tickets() == sends.map(accepted => accepted.ticket)
+  expect record.dropped() == sends.filter_map(accepted => accepted.dropped)
+  @deadlines.grow_by(count, deadline)
+  @receipts.extend(record.dropped())
+  @evictions_by_records += record.dropped().size
+}
+
+// Records are rare, or runs of one identifier would fill the queue and leave few races to lose.
+fn Ride.send_at_random<n>(edit self, edit rng: random.Rng) {
+  id = ids[rng.below(ids.size)]
+  if @world.conditions.has_records and rng.chance(0.05) {
+    longest = if rng.chance(0.5) { 2 } else { 8 }  // Only short ones fit in the smallest queue.
+    @send_record(id, 1 + rng.below(longest))
+  } else {
+    @send(id, Kind.all[rng.below(2)])
+  }
+}
+
 fn Ride.cancel<n>(edit self, ticket: Ticket) {
   canceled = @driver.cancel(ticket)
   expect canceled == @world.model.cancel(ticket)
@@ -167,7 +200,7 @@ fn Ride.service<n>(edit self) {
 
 fn Ride.take_step<n>(edit self, edit rng: random.Rng) {
   match rng.below(100) {
-    0..=34 => @send(ids[rng.below(ids.size)], Kind.all[rng.below(2)])
+    0..=34 => @send_at_random(edit rng)
     35..=39 => @cancel(Ticket(@world.model.accepted_count - rng.below(8)))
     40..=69 => @service()
     70..=73 => @world.bus.send_from_other_node(Frame(Id.standard(0x80 + 0x100 * rng.below(8)), []))
@@ -244,6 +277,7 @@ test "the rules hold with any settings, in small and large queues" (
 test "no frame starts while a more urgent one that a service has seen is still to go" (
   is_noisy: Bool,
   has_deadlines: Bool,
+  has_records: Bool,
   drops_frames_when_off: Bool,
   seed: u32,
 ) {
@@ -251,6 +285,7 @@ test "no frame starts while a more urgent one that a service has seen is still t
   conditions = Conditions {
     is_noisy,
     has_deadlines,
+    has_records,
     has_slow_registers: false,
     has_slow_withdrawals: false,
     drops_frames_when_off,
@@ -268,12 +303,14 @@ test "no frame starts while a more urgent one that a service has seen is still t
 
 // So does this. It's what README.md's limit on lateness rests on.
 test "serviced on time, no frame starts once it's overdue, and each expiry is on time" (
+  has_records: Bool,
   drops_frames_when_off: Bool,
   seed: u32,
 ) {
   conditions = Conditions {
     is_noisy: true,
     has_deadlines: true,
+    has_records,
     has_slow_registers: false,
     has_slow_withdrawals: false,
     drops_frames_when_off,
@@ -282,7 +319,7 @@ test "serviced on time, no frame starts once it's overdue, and each expiry is on
   var rng = random.stream(seed, 0), ride = Ride<32>(random_settings(seed), conditions, seed)
   for _ in 0..40 {
     if rng.chance(0.1) { ride.world.bus.add_noise(1us * rng.between(1, 9000)) }
-    for _ in 0..rng.below(12) { ride.send(ids[rng.below(ids.size)], Kind.all[rng.below(2)]) }
+    for _ in 0..rng.below(12) { ride.send_at_random(edit rng) }
     end = ride.world.bus.now + 1us * rng.between(1, 2000)
     while ride.world.bus.now < end {
       now = ride.world.bus.now
@@ -335,6 +372,7 @@ test "a long ride meets lost races, pauses, outages and every outcome" {
   conditions = Conditions {
     is_noisy: true,
     has_deadlines: each(false, true),
+    has_records: each(false, true),
     has_slow_registers: true,
     has_slow_withdrawals: each(false, true),
     drops_frames_when_off: each(false, true),
@@ -360,4 +398,7 @@ fn Ride.expect_variety<n>(self) {
   }
 
   if @world.conditions.has_deadlines and n > 4 { expect @backlogs >= 10 }
+  if @world.conditions.has_records {
+    expect @refused_records >= 10 and @evictions_by_records >= 10
+  }
 }
