@@ -49,6 +49,11 @@ pub fn AcceptedRecord.dropped(self) -> [Receipt] { @dropped_items[..@dropped_cou
 
 fn AcceptedRecord.add(edit self, accepted: Accepted) {
   require @ticket_count < max_record_frames
+  claim @tickets() == (old self).tickets() + [accepted.ticket]
+  claim @dropped() == match accepted.dropped {
+    some(receipt) => (old self).dropped() + [receipt]
+    none => (old self).dropped()
+  }
 
   @ticket_items[@ticket_count] = accepted.ticket
   @ticket_count += 1
@@ -197,6 +202,33 @@ pub fn Driver.send<n>(
     @drop_reason(mailbox) == if is_outdated { :replaced } else { (old self).drop_reason(mailbox) }
   }
 
+  // An event uses up one place, and changes no more than it must. `send_record` relies on these.
+  claim if kind == :event {
+    fails == ((old self).room_for(frame.id) == 0) and @slots == old @slots
+  }
+
+  claim if kind == :event and succeeds {
+    @room_for(frame.id) == (old self).room_for(frame.id) - 1
+      and @free_count() == max((old self).free_count() - 1, 0)
+      and (result.dropped is none) == ((old self).free_count() > 0)
+  }
+
+  claim if kind == :event and succeeds and result.dropped is some(receipt) {
+    @has_evicted(receipt, frame.id, old self)
+  }
+
+  claim every held: Message {
+    if succeeds and @waiting.holds(held) {
+      (old @waiting).holds(held) or held == Message { ticket: result.ticket, frame, kind, deadline }
+    }
+  }
+
+  claim every held: Message {
+    if succeeds and kind == :event and (old @waiting).holds(held) and held.id() <= frame.id {
+      @waiting.holds(held)
+    }
+  }
+
   message = Message { ticket: Ticket(@accepted_count), frame, kind, deadline }
   var dropped: Receipt? = none
   match @displaced_by(message) {
@@ -239,16 +271,95 @@ pub fn Driver.send_record<n>(
   require 1 <= payloads.size <= max_record_frames
   require payloads.all(payload => payload.size <= max_payload_size)
 
+  // It's refused just when there's too little room, and then nothing changes.
+  claim fails == (payloads.size > (old self).room_for(id))
+  claim if fails { self == old self }
+
+  // Less urgent messages never keep one out.
+  claim if fails {
+    @waiting.size - @waiting.count_behind(id) + payloads.size > n
+  }
+
+  // Each payload is queued under the next ticket, with the identifier and the deadline.
+  claim if succeeds {
+    result.tickets().size == payloads.size
+      and @accepted_count == old @accepted_count + payloads.size
+  }
+
+  claim if succeeds {
+    every at, ticket in result.tickets() {
+      Int(ticket) == old @accepted_count + at and @waiting.holds(Message {
+        ticket,
+        frame: Frame(id, payloads[at]),
+        kind: :event,
+        deadline,
+      })
+    }
+  }
+
+  // It evicts only for frames that find no free place, and only the least urgent messages.
+  claim if succeeds {
+    result.dropped().size == max(payloads.size - (old self).free_count(), 0)
+  }
+
+  claim if succeeds {
+    every receipt in result.dropped() { @has_evicted(receipt, id, old self) }
+  }
+
+  // Nothing else is lost, added or altered.
+  claim if succeeds { @has_added(result, old self) }
+  claim @slots == old @slots and @health == old @health
+
   if not @has_room_for(payloads.size, id) { fail Full {} }
 
   var record = AcceptedRecord {}
-  for payload in payloads { record.add(@send(Frame(id, payload), :event, deadline)) }
+  for done, payload in payloads {
+    invariant @room_for(id) == (old self).room_for(id) - done
+    invariant @free_count() == max((old self).free_count() - done, 0)
+    invariant record.ticket_count == done and @accepted_count == old @accepted_count + done
+    invariant record.dropped_count == max(done - (old self).free_count(), 0)
+    invariant every at in 0..done { Int(record.ticket_items[at]) == old @accepted_count + at }
+    invariant every at in 0..done {
+      @waiting.holds(Message {
+        ticket: record.ticket_items[at],
+        frame: Frame(id, payloads[at]),
+        kind: :event,
+        deadline,
+      })
+    }
+
+    invariant every receipt in record.dropped() { @has_evicted(receipt, id, old self) }
+    invariant @has_added(record, old self)
+    invariant every other: Message {
+      if @waiting.holds(other) { (old @waiting).holds(other) or other.id() == id }
+    }
+
+    invariant @slots == old @slots and @health == old @health
+
+    spec before = self
+    accepted = @send(Frame(id, payload), :event, deadline)
+    prove every other: Message {
+      if @waiting.holds(other) { before.waiting.holds(other) or other.id() == id }
+    }
+
+    prove every other: Message {
+      if before.waiting.holds(other) { (old @waiting).holds(other) or other.id() == id }
+    }
+
+    prove every receipt in record.dropped() { @has_evicted(receipt, id, old self) }
+    prove if accepted.dropped is some(receipt) { @has_evicted(receipt, id, before) }
+    prove if accepted.dropped is some(receipt) { @has_evicted(receipt, id, old self) }
+    record.add(accepted)
+  }
+
   record
 }
 
 // Whether `send` would accept this many events in a row. Each takes a free place, or else that of a
 // less urgent message. The queue is only searched if there are too few free places.
 fn Driver.has_room_for<n>(self, count: Size, id: Id) -> Bool {
+  claim result == (count <= @room_for(id))
+
   // Messages that came back from the mailboxes can take the queue past n.
   free = max(n - @waiting.size, 0)
   count <= free or count - free <= @waiting.messages().count(other => other.id() > id)

@@ -8,6 +8,7 @@ pub fn use_whole_driver(settings: Settings, edit bus: Bus, frame: Frame, kind: K
 
   var driver = Driver<32>(settings)
   accepted = driver.send(frame, kind)
+  _ = driver.send_record(frame.id, [frame.payload(), [1, 2], []], deadline: 1ms)
   _ = with Controller = edit bus { driver.service(0s) }
   _ = driver.cancel(accepted.ticket)
 }

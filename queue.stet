@@ -247,6 +247,11 @@ pub spec fn Queue.has_ahead_of<n>(self, id: Id) -> Bool {
   any message in @messages() { message.id() < id }
 }
 
+// How many messages are less urgent than id.
+pub spec fn Queue.count_behind<n>(self, id: Id) -> Int {
+  @messages().count(message => id < message.id())
+}
+
 spec fn is_ordered(heap: [Message]) -> Bool {
   every at in 1..heap.size { not heap[at].goes_before(heap[(at - 1) / 2]) }
 }

@@ -72,6 +72,44 @@ spec fn is_reading(message: Message?, id: Id) -> Bool {
 
 spec fn is_sent(receipt: Receipt) -> Bool { receipt.outcome == :sent }
 
+// Records.
+
+spec fn Driver.free_count<n>(self) -> Int {
+  if @waiting.size < n { n - @waiting.size } else { 0 }
+}
+
+// The places that events with this identifier may take: the free ones, and those of less urgent
+// messages.
+spec fn Driver.room_for<n>(self, id: Id) -> Int { @free_count() + @waiting.count_behind(id) }
+
+// The receipt is for the eviction of a message that was waiting `before`. It was less urgent than
+// id, and no more urgent than any that's still waiting.
+spec fn Driver.has_evicted<n>(self, receipt: Receipt, id: Id, before: Driver<n>) -> Bool {
+  opaque
+
+  (any message: Message {
+    before.waiting.holds(message) and receipt == message.receipt(:evicted)
+  })
+    and id < receipt.frame.id
+    and every other: Message {
+      if @waiting.holds(other) { other.id() <= receipt.frame.id }
+    }
+}
+
+// Since `before`, it has gained one message for each of the record's tickets, and lost one for each
+// of its receipts. The others are as they were.
+spec fn Driver.has_added<n>(self, record: AcceptedRecord, before: Driver<n>) -> Bool {
+  (every ticket: Ticket {
+    @copies(ticket) + record.dropped().count(receipt => receipt.ticket == ticket)
+      == before.copies(ticket) + Int(before.accepted_count <= Int(ticket) < @accepted_count)
+  })
+    and every message: Message {
+      if @waiting.holds(message) {
+        before.waiting.holds(message) or (Int(message.ticket) >= before.accepted_count)
+      }
+    }
+}
+
 // Deadlines.
 
 // The receipt is that of a waiting message that's overdue.
