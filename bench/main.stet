@@ -1,5 +1,5 @@
 // Times the driver alone, with its queue nearly full, on a controller that costs almost nothing.
-import mailboxes { Driver, Settings, max_expiries }
+import mailboxes { Driver, Settings, max_expiries, max_record_frames }
 import mailboxes/can { Controller, Errors, Frame, Id, Mailbox, MailboxStatus }
 
 const rounds = 200_000
@@ -71,11 +71,21 @@ fn time_expiries<n>(name: Str) {
   }
 }
 
+// The slowest kind of record, in which every frame evicts a message.
+fn time_records<n>(name: Str) {
+  var driver = filled_driver<n>(n)
+  time_rounds(name, round => {
+    next = nth_frame(n + round)
+    driver.send_record(next.id, [next.payload(); max_record_frames]).dropped().size
+  })
+}
+
 fn time_capacity<n>() {
   Console.print("Driver<{n}>")
   time_services<n>("three sends, and a service that collects and loads three", false)
   time_services<n>("three evictions, and a service that swaps three", true)
   time_expiries<n>("four sends, and a service that expires four and swaps three")
+  time_records<n>("a record that evicts eight")
 
   var driver = filled_driver<n>(n)
   time_rounds("a reading that replaces another", round => {
