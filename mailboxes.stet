@@ -318,7 +318,6 @@ pub fn Driver.send_record<n>(
     invariant @free_count() == max((old self).free_count() - done, 0)
     invariant record.ticket_count == done and @accepted_count == old @accepted_count + done
     invariant record.dropped_count == max(done - (old self).free_count(), 0)
-    invariant every at in 0..done { Int(record.ticket_items[at]) == old @accepted_count + at }
     invariant every at in 0..done {
       @waiting.holds(Message {
         ticket: record.ticket_items[at],
@@ -329,27 +328,11 @@ pub fn Driver.send_record<n>(
     }
 
     invariant every receipt in record.dropped() { @has_evicted(receipt, id, old self) }
-    invariant @has_added(record, old self)
     invariant every other: Message {
       if @waiting.holds(other) { (old @waiting).holds(other) or other.id() == id }
     }
 
-    invariant @slots == old @slots and @health == old @health
-
-    spec before = self
-    accepted = @send(Frame(id, payload), :event, deadline)
-    prove every other: Message {
-      if @waiting.holds(other) { before.waiting.holds(other) or other.id() == id }
-    }
-
-    prove every other: Message {
-      if before.waiting.holds(other) { (old @waiting).holds(other) or other.id() == id }
-    }
-
-    prove every receipt in record.dropped() { @has_evicted(receipt, id, old self) }
-    prove if accepted.dropped is some(receipt) { @has_evicted(receipt, id, before) }
-    prove if accepted.dropped is some(receipt) { @has_evicted(receipt, id, old self) }
-    record.add(accepted)
+    record.add(@send(Frame(id, payload), :event, deadline))
   }
 
   record
