@@ -32,9 +32,8 @@ None.
 - No room is kept for a new reading. In a full queue it's refused, or evicts another message, even if the reading that it outdates is in a mailbox. If it's evicted itself, neither reading may go out, and each has its receipt.
 
 **Records**
-- A record is accepted exactly when its frames would all be, if they were sent one by one as events. So in a busy queue it evicts less urgent messages, one for each frame that finds no free place, and the call returns their receipts. If there are too few of those, it evicts none.
-- No payloads, more than eight, or one of more than eight bytes is a panic, even in a full queue. It comes before any frame is queued.
-- An accepted frame can be evicted like any event, and a record's last frame is the first to go.
+- A record is accepted exactly when its frames would all be, if they were sent one by one as events. So while an outage or a pause has left more than n waiting, one of more than n frames can be accepted.
+- Of a record's waiting frames, the last is the first to be evicted.
 
 **Deadlines**
 - A message without a deadline waits through any outage, and may leave late.

@@ -40,14 +40,34 @@ That prints `0x400 replaced`, `0x010 sent` and `0x400 sent`. For a longer ride, 
 | `send(frame)` | Queues an event, and returns its ticket. In a full queue it evicts a less urgent message, or fails with `Full` if there's none. |
 | `send(frame, :reading)` | The same, but it also replaces the last reading with that identifier, if that can still be stopped. |
 | `send(frame, deadline: time)` | Gives an event or a reading a deadline, on the clock that you pass to `service`. |
+| `send_record(id, payloads)` | Queues an event for each of one to eight payloads, or fails with `Full` and queues none. It can take a `deadline` too. |
 | `cancel(ticket)` | Stops a message, unless it's too late. |
 | `service(now)` | Does all the work with the controller. Call it at each interrupt, including those for errors, after sending or canceling, and at the last report's `wake_at`. |
 
-Every accepted message gets one receipt: `sent`, `replaced`, `evicted`, `canceled` or `expired`. It's returned by the call that settled it, so look at what `send` and `cancel` return as well as at each report.
+Every accepted message gets one receipt: `sent`, `replaced`, `evicted`, `canceled` or `expired`. It's returned by the call that settled it, so look at what `send`, `send_record` and `cancel` return as well as at each report.
 
 For a real controller, provide the five operations of the `Controller` port in can.stet. It needs an interrupt when a frame has left, when a withdrawal finishes, and at each error. If it lacks one of those, also call `service` from a timer. Otherwise your brake can wait for ever on a withdrawal that the driver never hears the end of.
 
 Calls on one driver mustn't overlap, so mask the interrupt around those that you make outside its handler.
+
+### Records
+To send more than eight bytes, split them into payloads and pass those in one call. The payloads may differ in length, and each frame gets the identifier and any deadline.
+
+```stet
+fn log_trip(edit driver: Driver<32>, entry: [u8; 18], now: Duration) {
+  payloads = [entry[..8], entry[8..16], entry[16..]]
+  record = driver.send_record(Id.standard(0x600), payloads, deadline: now + 1s) catch _ {
+    Console.print("The queue is full, so none of the entry was queued.")
+    return
+  }
+
+  for ticket in record.tickets() { Console.print("Queued as {Int(ticket)}") }
+  for receipt in record.dropped() { print_receipt(receipt) }
+}
+```
+`tickets()` is in the order of the payloads. Like `send`, a record evicts less urgent messages if it needs their places, and `dropped()` has their receipts. If it still wouldn't fit, it evicts none and uses no ticket. No payloads, more than eight (`max_record_frames`), or one of more than eight bytes is a panic, even in a full queue.
+
+**Being accepted whole doesn't promise that a record arrives whole.** From then on each frame is an ordinary event, with its own receipt. It can expire, be canceled or be evicted while the others are sent, and a more urgent message can go out between two frames. So your receiver has to be able to tell that a frame is missing, such as by a sequence number in each payload.
 
 ### Deadlines
 A message is overdue at a service whose time is at or after its deadline. If it's waiting, it expires, even in a pause or an outage. If it's in a mailbox, it's withdrawn, and expires unless it leaves anyway. `wake_at` covers deadlines, so you need no timer of your own for them.
@@ -72,7 +92,7 @@ These hold whatever the controller answers, as long as it does answer. They're p
 - **Chatter gives way.** After a service, any message in a mailbox that's less urgent than a waiting one is being withdrawn. If all three were in the way of one that isn't overdue, that service asked for a withdrawal, or found that one had already finished.
 - **Mailboxes don't stand empty.** A service leaves the next message waiting only if all three are in use, one holds the same identifier, errors hold it back, or it's overdue.
 - **Nothing is withdrawn without a reason.** It was replaced or canceled, it's overdue, errors hold it back, or a more urgent message was waiting, even an overdue one.
-- **Chatter can't fill the queue against you.** A message is refused only when n at least as urgent are waiting. Only the least urgent is evicted, and only from a full queue for a more urgent one.
+- **Chatter can't fill the queue against you.** `send` refuses a message only when n at least as urgent are waiting. Only the least urgent is evicted, and only from a full queue for a more urgent one.
 - **Messages that share an identifier reach the controller oldest first,** and one at a time.
 
 **Results**
@@ -81,6 +101,11 @@ These hold whatever the controller answers, as long as it does answer. They're p
 - **Replacing and canceling take effect.** A waiting message gets its receipt at once. One in a mailbox is asked for at the next service, and gets its receipt if it comes back.
 - **No message is lost, altered or reported twice.** After each call, every message that the driver held either is still held as it was, or has had one receipt.
 - **A frame reads back as you built it,** with the same number, format and payload.
+
+**Records**
+- **A record is accepted whole, or the driver is left just as it was.** It's refused exactly when it has more frames than there are free places and less urgent messages waiting.
+- **Each frame is queued as an event with the identifier, payload and deadline that you gave,** under the next ticket, in the order of the payloads.
+- **A record evicts one message for each frame that finds no free place,** and returns their receipts. They're the least urgent that were waiting, and less urgent than the record.
 
 **Deadlines**
 - **Nothing stale is handed to the controller.** A service never loads an overdue message, and never leaves one in a mailbox unless the controller has been asked for it.
@@ -94,10 +119,10 @@ These hold whatever the controller answers, as long as it does answer. They're p
 - **A controller that's forced off is restarted.** The service that finds it off plans a restart for `restart_delay` later, doubled for each outage that was found since a message was last sent, up to 16 times as long. If it's still off, the first service from then on restarts it, and that's repeated after each `rejoin_poll`.
 
 **Work**
-- **A service ends, having made at most 20 calls to the controller,** and at most 56 steps for each level of the heap, however many messages are overdue. That's 336 for a `Driver<32>`, and 728 for a `Driver<4096>`. A step compares two messages, or looks at the deadlines at one place in the heap. Other work isn't counted, and no limit is proved for `send` or `cancel`, which may search the whole queue.
-- The compiler checks that a service never calls `Queue.messages` or `Queue.find_last`, which are how the driver searches its queue, and that a `Driver<32>` on the simulated controller never allocates.
+- **A service ends, having made at most 20 calls to the controller,** and at most 56 steps for each level of the heap, however many messages are overdue. That's 336 for a `Driver<32>`, and 728 for a `Driver<4096>`. A step compares two messages, or looks at the deadlines at one place in the heap. Other work isn't counted, and no limit is proved for `send`, `send_record` or `cancel`, which may search the whole queue.
+- The compiler checks that a service never calls `Queue.messages` or `Queue.find_last`, which are how the driver searches its queue, and that a `Driver<32>` on the simulated controller never allocates, even for a record.
 
-No index or sum in the driver can go out of range, apart from its 63-bit count of tickets. That's checked at run time, as are the identifiers, payload sizes and delays that you pass in.
+No index or sum in the driver can go out of range, apart from its 63-bit count of tickets. That's checked at run time, as are the identifiers, payload sizes, numbers of payloads and delays that you pass in.
 
 ## What's only tested
 The proofs are about one call at a time, and stop at the `Controller` port. So these are only tested:
@@ -109,7 +134,7 @@ The proofs are about one call at a time, and stop at the `Controller` port. So t
 - That a service doesn't search the queue in some other way. test/ceiling.stet checks that the slowest of 2,000 random services of a `Driver<65536>` takes at most a quarter as long as one search, both without deadlines and with most of the queue overdue.
 - The simulator.
 
-Random rides compare the driver with a plain model and with what crossed the wire, while the bus moves between any two register accesses. The model judges each load, withdrawal, expiry, restart and `wake_at`, in noise too. The rides use random settings and deadlines, and capacities of 1, 6 and 32.
+Random rides compare the driver with a plain model and with what crossed the wire, while the bus moves between any two register accesses. The model judges each load, withdrawal, expiry, restart and `wake_at`, in noise too. The rides use random settings, deadlines and records, and capacities of 1, 6 and 32.
 
 It hasn't run on hardware. The simulator works in whole frames, and all nodes agree on whether one arrived. On a real CAN bus, an error in a frame's last bit can make the controller repeat one that a receiver has already accepted.
 
@@ -123,3 +148,5 @@ bench/main.stet times the driver with its queue nearly full. These are from an x
 | 4096 | 230 ns | 5,800 ns | 1,500 ns | 1,000 ns |
 
 The one that expires four is the slowest kind of service, and there every message has a deadline. In the other columns none has.
+
+A record searches only if it finds too few free places: once to count, and once for each eviction. One that evicts eight messages takes about 1,100 ns, 2,300 ns and 22,000 ns at those three sizes.
