@@ -85,38 +85,38 @@ A service expires at most **4** waiting messages (`max_expiries`), so a report h
 | `rejoin_poll` | 1 ms | How often to look whether a restarted controller is back. |
 
 ## What's proved
-These hold whatever the controller answers, as long as it does answer. They're proved for several capacities, including 1, 32, 256 and 4096, and not for every n.
+These hold whatever the controller answers, as long as it does answer. They aren't proved for every capacity n. All are proved for a `Driver<32>`. Those about `send`, `send_record` and `service` are also proved for 1, 256, 4096 and a few others, and those about `cancel` for 65536.
 
 **Urgency**
 - **The lower of two identifiers in one format is the more urgent.** Between formats, only the top 11 of an extended identifier's 29 bits count, and the standard one wins a tie. That's how CAN does it, so `Id.extended(0x400)` outranks a brake at `Id.standard(0x010)`. `last_critical` is compared in the same way.
 - **Chatter gives way.** After a service, any message in a mailbox that's less urgent than a waiting one is being withdrawn. If all three were in the way of one that isn't overdue, that service asked for a withdrawal, or found that one had already finished.
-- **Mailboxes don't stand empty.** A service leaves the next message waiting only if all three are in use, one holds the same identifier, errors hold it back, or it's overdue.
+- **The most urgent message is loaded if it can be.** A service leaves it waiting only if all three mailboxes are in use, one holds the same identifier, errors hold it back, or it's overdue. Those behind it then wait too, even if a mailbox is free.
 - **Nothing is withdrawn without a reason.** It was replaced or canceled, it's overdue, errors hold it back, or a more urgent message was waiting, even an overdue one.
-- **Chatter can't fill the queue against you.** `send` refuses a message only when n at least as urgent are waiting. Only the least urgent is evicted, and only from a full queue for a more urgent one.
+- **Chatter can't fill the queue against you.** `send` refuses a message only when the queue is full and none in it is less urgent. It evicts only from a full queue, only the least urgent message, and only for a more urgent one. Overdue messages count until they expire.
 - **Messages that share an identifier reach the controller oldest first,** and one at a time.
 
 **Results**
 - **A message that left is never queued again.** It stays in its mailbox until the controller says what happened, and every service asks. If that's "sent", even during a withdrawal, it gets that receipt and is gone from the driver.
 - **A receipt says `sent` only if the controller did.** It says `canceled` only of a message that you canceled, and `replaced` only of a reading after which another with its identifier was accepted. Such a message was still waiting, or the controller gave it back.
-- **Replacing and canceling take effect.** A waiting message gets its receipt at once. One in a mailbox is asked for at the next service, and gets its receipt if it comes back.
+- **Replacing and canceling take effect.** A waiting message gets its receipt at once. One in a mailbox is asked for at the next service, and gets its receipt if it comes back in that service. If it comes back later, that it still gets this receipt and isn't queued again is only tested.
 - **No message is lost, altered or reported twice.** After each call, every message that the driver held either is still held as it was, or has had one receipt.
 - **A frame reads back as you built it,** with the same number, format and payload.
 
 **Records**
-- **A record is accepted whole, or the driver is left just as it was.** It's refused exactly when it has more frames than there are free places and less urgent messages waiting.
+- **A record is accepted whole, or the driver is left just as it was.** Each frame needs a place in the queue that's free or holds a less urgent message. The record is refused exactly when there are too few of those.
 - **Each frame is queued as an event with the identifier, payload and deadline that you gave,** under the next ticket, in the order of the payloads.
-- **A record evicts one message for each frame that finds no free place,** and returns their receipts. They're the least urgent that were waiting, and less urgent than the record.
+- **A record evicts one message for each frame that finds no free place,** and returns their receipts. The evicted messages are the least urgent that were waiting, and less urgent than the record.
 
 **Deadlines**
 - **Nothing stale is handed to the controller.** A service never loads an overdue message, and never leaves one in a mailbox unless the controller has been asked for it.
 - **A receipt says `expired` only of an overdue message** that was waiting, or that the controller gave back. One that's given back overdue always expires, unless it was canceled or replaced, and then it gets that result.
 - **A service expires every overdue message that was waiting, or 4 of them** if there are more.
-- **`wake_at` is the earliest time that's needed,** but never before the service's own. That's the end of a pause or the time for a restart, the deadline of a waiting message, or that of one in a mailbox whose withdrawal hasn't begun.
+- **`wake_at` is the next time that the driver has something to do:** end a pause, restart the controller, or act on the deadline of a message that isn't already being withdrawn. If that time has passed, it's the service's own time.
 
 **Errors**
 - **A critical message is never paused.** Errors hold it back only while the controller says that it's off the wire.
-- **Other messages pause when an error counter climbs to 96 or beyond,** and at no other time on the wire. The pause ends between 1 and 16 times `pause` after the last such climb, and the report's `wake_at` says when, unless a deadline comes first.
-- **A controller that's forced off is restarted.** The service that finds it off plans a restart for `restart_delay` later, doubled for each outage that was found since a message was last sent, up to 16 times as long. If it's still off, the first service from then on restarts it, and that's repeated after each `rejoin_poll`.
+- **Other messages pause when an error counter climbs to 96 or beyond,** and at no other time on the wire. A climb means that it's higher than at the last service. From the last such climb, the pause lasts 1 to 16 times the `pause` setting. The report's `wake_at` says when it ends, unless a deadline comes first.
+- **A controller that's forced off is restarted.** The service that finds it off starts a wait of `restart_delay`. That doubles for each earlier outage that was found since a message was last sent, up to 16 times as long. The first service after the wait restarts the controller if it's still off, and that's repeated after each `rejoin_poll`.
 
 **Work**
 - **A service ends, having made at most 20 calls to the controller,** and at most 56 steps for each level of the heap, however many messages are overdue. That's 336 for a `Driver<32>`, and 728 for a `Driver<4096>`. A step compares two messages, or looks at the deadlines at one place in the heap. Other work isn't counted, and no limit is proved for `send`, `send_record` or `cancel`, which may search the whole queue.
