@@ -98,7 +98,7 @@ These hold whatever the controller answers, as long as it does answer. They aren
 **Results**
 - **A message that left is never queued again.** It stays in its mailbox until the controller says what happened, and every service asks. If that's "sent", even during a withdrawal, it gets that receipt and is gone from the driver.
 - **A receipt says `sent` only if the controller did.** It says `canceled` only of a message that you canceled, and `replaced` only of a reading after which another with its identifier was accepted. Such a message was still waiting, or the controller gave it back.
-- **Replacing and canceling take effect.** A waiting message gets its receipt at once. One in a mailbox is asked for at the next service, and gets its receipt if it comes back in that service. If it comes back later, that it still gets this receipt and isn't queued again is only tested.
+- **Replacing and canceling take effect.** A waiting message gets its receipt at once. One in a mailbox is asked for at the next service, and gets its receipt if it comes back in that service. One that comes back later gets it too, but that's only tested.
 - **No message is lost, altered or reported twice.** After each call, every message that the driver held either is still held as it was, or has had one receipt.
 - **A frame reads back as you built it,** with the same number, format and payload.
 
@@ -127,6 +127,7 @@ No index or sum in the driver can go out of range, apart from its 63-bit count o
 ## What's only tested
 The proofs are about one call at a time, and stop at the `Controller` port. So these are only tested:
 - That every message does get its result in the end, and that the driver does get back on the wire, if it's serviced only at interrupts and when it asks.
+- That the driver remembers a cancel or a replacement for as long as the withdrawal takes.
 - That what crosses the wire agrees with the receipts, and is in the right order.
 - How late a sent message can be. With prompt services, no frame starts at or after its deadline.
 - The exact doubling of pauses, and that an outage ends one.
