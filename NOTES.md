@@ -13,6 +13,7 @@ None.
 7. Nothing stale is put on the wire. A service never hands the controller an overdue message, and never leaves one in a mailbox unless its withdrawal has begun.
 8. A record is accepted whole, or the driver is left just as it was.
 9. Each frame of a record has the identifier, the payload and the deadline that I gave.
+10. A program that adds the package as README.md says can be released.
 
 ## Other rules that a user would notice
 **The bus**

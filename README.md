@@ -2,7 +2,7 @@
 A transmit driver for a CAN controller that has three mailboxes, so that a scooter's brake message never sits behind dashboard chatter. It queues messages by urgency, withdraws those that are in the way, replaces outdated readings, expires those that miss a deadline, backs off from errors and rejoins the bus after being forced off. It needs no heap, and comes with a simulated bus.
 
 ## Using it
-Add it with `stet add PATH scooter/mailboxes`, where PATH is this folder.
+Add it with `stet add PATH scooter/mailboxes`, where PATH is this folder. Your program can then be released with `stet release`, whatever its driver's room.
 
 ```stet
 import scooter/mailboxes { Driver, Receipt, Settings }
@@ -85,7 +85,7 @@ A service expires at most **4** waiting messages (`max_expiries`), so a report h
 | `rejoin_poll` | 1 ms | How often to look whether a restarted controller is back. |
 
 ## What's proved
-These hold whatever the controller answers, as long as it does answer. They aren't proved for every capacity n. All are proved for a `Driver<32>`. Those about `send`, `send_record` and `service` are also proved for 1, 256, 4096 and a few others, and those about `cancel` for 65536.
+These hold whatever the controller answers, as long as it does answer. They aren't proved for every capacity n. All are proved for 1, 3, 16, 32, 256, 4096 and 65536, which proved.stet lists. Your own release doesn't prove them again for your capacity.
 
 **Urgency**
 - **The lower of two identifiers in one format is the more urgent.** Between formats, only the top 11 of an extended identifier's 29 bits count, and the standard one wins a tie. That's how CAN does it, so `Id.extended(0x400)` outranks a brake at `Id.standard(0x010)`. `last_critical` is compared in the same way.
@@ -122,7 +122,7 @@ These hold whatever the controller answers, as long as it does answer. They aren
 - **A service ends, having made at most 20 calls to the controller,** and at most 56 steps for each level of the heap, however many messages are overdue. That's 336 for a `Driver<32>`, and 728 for a `Driver<4096>`. A step compares two messages, or looks at the deadlines at one place in the heap. Other work isn't counted, and no limit is proved for `send`, `send_record` or `cancel`, which may search the whole queue.
 - The compiler checks that a service never calls `Queue.messages` or `Queue.find_last`, which are how the driver searches its queue, and that a `Driver<32>` on the simulated controller never allocates, even for a record.
 
-No index or sum in the driver can go out of range, apart from its 63-bit count of tickets. That's checked at run time, as are the identifiers, payload sizes, numbers of payloads and delays that you pass in.
+At those capacities, no index or sum in the driver can go out of range, apart from its 63-bit count of tickets. That's checked at run time, as are the identifiers, payload sizes, numbers of payloads and delays that you pass in. At any capacity, your build also checks at run time each index or sum that it hasn't proved itself.
 
 ## What's only tested
 The proofs are about one call at a time, and stop at the `Controller` port. So these are only tested:
@@ -133,6 +133,7 @@ The proofs are about one call at a time, and stop at the `Controller` port. So t
 - The exact doubling of pauses, and that an outage ends one.
 - Which of several equally urgent messages is evicted, which of several mailboxes is withdrawn first, and that overdue messages at the front of the queue expire before others.
 - That a service doesn't search the queue in some other way. test/ceiling.stet checks that the slowest of 2,000 random services of a `Driver<65536>` takes at most a quarter as long as one search, both without deadlines and with most of the queue overdue.
+- That a program which adds the package can be released. test/release.sh tries the example above, each call at five capacities, and a library for C.
 - The simulator.
 
 Random rides compare the driver with a plain model and with what crossed the wire, while the bus moves between any two register accesses. The model judges each load, withdrawal, expiry, restart and `wake_at`, in noise too. The rides use random settings, deadlines and records, and capacities of 1, 6 and 32.

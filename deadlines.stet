@@ -2,6 +2,9 @@
 //
 // Beside the heap is an array, `earliest`, which gives for each position the earliest deadline at
 // or below it. A change to the heap moves messages along one path, so only that path is redone.
+//
+// A function with a `proved require` is `internal`. If it were `pub`, each user's release would
+// have to prove that of its callers again.
 
 import ./message { Message, is_due }
 import ./queue { level_count }
@@ -14,7 +17,7 @@ pub fn sooner(a: Duration?, b: Duration?) -> Duration? {
 
 // Brings `earliest` up to date after the heap has changed between `lowest` and its root. `added` is
 // the deadline of the message that was put in, if there was one.
-pub fn refresh(edit earliest: [Duration?], heap: [Message], lowest: Size, added: Duration?) {
+internal fn refresh(edit earliest: [Duration?], heap: [Message], lowest: Size, added: Duration?) {
   require lowest < earliest.size
   proved require is_ready_to_refresh(earliest, heap, lowest, added)
   claim is_index(earliest, heap)
@@ -43,7 +46,7 @@ fn entry(earliest: [Duration?], at: Int) -> Duration? { try earliest.get(at) }
 
 // The position of an overdue message, if there is one. The root comes first, since that's the one
 // that holds others up.
-pub fn find_overdue(earliest: [Duration?], heap: [Message], now: Duration) -> Size? {
+internal fn find_overdue(earliest: [Duration?], heap: [Message], now: Duration) -> Size? {
   proved require is_index(earliest, heap)
   claim match result {
     some(at) => at < heap.size and heap[at].is_overdue(now)

@@ -7,8 +7,6 @@ pub module
 
 part terms
 
-must only panic explicitly
-
 import ./can { Controller, Errors, Frame, Id, Mailbox, mailbox_count, max_payload_size }
 import ./deadlines { sooner }
 import ./health { Health }
