@@ -42,6 +42,9 @@ pub fn Timed.cancel<n>(edit self, ticket: Int) {
   if not @services.is_empty() { @service() }
 }
 
+// Replaces the driver, and forgets its log. The new one has yet to be serviced.
+pub fn Timed.make_new_driver<n>(edit self) { self = Timed { bus: @bus } }
+
 pub fn Timed.service<n>(edit self) {
   now = @bus.now
   report = with Controller = edit @bus { @driver.service(now) }
