@@ -14,6 +14,9 @@ type Entry {
   drop_reason: Outcome? = none,
 }
 
+// A mailbox that may still hold a frame from before the driver was made.
+type Leftover { mailbox: Mailbox, was_pending: Bool = false, was_asked_for: Bool = false }
+
 // README.md gives this number.
 const expiries_per_service = 4
 
@@ -25,6 +28,12 @@ pub type Model {
 
   // The messages that have no result yet, oldest first.
   entries: List<Entry> = [],
+
+  // A mailbox is on this list until the controller says that it isn't pending.
+  leftovers: List<Leftover> = List.filled_by(3, mailbox => Leftover { mailbox }),
+
+  // The mailboxes that this service has read, and not asked for since.
+  polled: List<Mailbox> = [],
 
   // The results that the driver owes for the call that it's in.
   owed: List<Receipt> = [],
@@ -107,6 +116,7 @@ pub fn Model.see_service_start(edit self, now: Duration) {
 // Only the report will show which overdue messages have expired, so until then the model passes
 // over them all. It checks afterward that none was left ahead of a message that was loaded.
 pub fn Model.see_load(edit self, mailbox: Mailbox, frame: Frame) {
+  expect @leftovers.is_empty()
   first = @waiting().filter(entry => not @is_overdue(entry))[0]
   @loads.push(first)
   expect frame == first.frame and not @errors.holds_back(frame.id)
@@ -117,6 +127,13 @@ pub fn Model.see_load(edit self, mailbox: Mailbox, frame: Frame) {
 }
 
 pub fn Model.see_withdraw(edit self, mailbox: Mailbox) {
+  @polled.retain(other => other != mailbox)
+  if edit @leftovers.first_where(other => other.mailbox == mailbox) is some(leftover) {
+    expect leftover.was_pending and not leftover.was_asked_for
+    leftover.was_asked_for = true
+    return
+  }
+
   entry = @in_mailbox(mailbox)
   expect not entry.was_asked_for
 
@@ -133,6 +150,12 @@ fn Model.should_withdraw(self, loaded: Entry) -> Bool {
 }
 
 pub fn Model.see_status(edit self, mailbox: Mailbox, status: MailboxStatus) {
+  @polled.push(mailbox)
+  if @leftovers.find_where(leftover => leftover.mailbox == mailbox) is some(at) {
+    if status == :pending { @leftovers[at].was_pending = true } else { _ = @leftovers.remove(at) }
+    return
+  }
+
   entry = @in_mailbox(mailbox)
   match (status, entry.drop_reason) {
     (:pending, _) => {}
@@ -171,8 +194,13 @@ pub fn Model.see_service_end(edit self, report: Report) {
     expect next is some(entry) and @is_overdue(entry) and entry.frame.id < swapped.frame.id
   }
 
+  for leftover in @leftovers {
+    expect leftover.was_asked_for and @polled.has(leftover.mailbox)
+  }
+
   @loads.clear()
   @swaps.clear()
+  @polled.clear()
 
   expect report.wake_at == @wake_at()
   if @loadable() is some(frame) { expect @errors.holds_back(frame.id) }
@@ -190,7 +218,7 @@ fn Model.wake_at(self) -> Duration? {
 // The next frame, if only the state of the bus could be keeping it out of a mailbox.
 fn Model.loadable(self) -> Frame? {
   next = try @waiting().first()
-  if @is_overdue(next) { return none }
+  if @is_overdue(next) or not @leftovers.is_empty() { return none }
   loaded = @entries.filter(entry => entry.mailbox is not none)
   if loaded.size == 3 or loaded.any(entry => entry.frame.id == next.frame.id) { return none }
   next.frame

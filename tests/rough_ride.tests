@@ -2,7 +2,7 @@
 import random
 import ../can { Controller, Errors, Frame, Id, Mailbox, MailboxStatus }
 import ../mailboxes { Accepted, Driver, Kind, Outcome, Receipt, Settings, Ticket }
-import ../simulator { Bus }
+import ../simulator { Bus, Transmission }
 import ./model { Model }
 import ./rig
 
@@ -36,6 +36,10 @@ type Awkward {
   rng: random.Rng,
   bus: Bus = Bus(),
   model: Model,
+
+  // How many messages earlier drivers accepted on this bus.
+  earlier_count: Int = 0,
+
   was_asked: [Bool; 3] = [false; 3],
   has_interrupt: Bool = false,
   lost_races: Int = 0,
@@ -48,6 +52,13 @@ fn Awkward.pass(edit self, time: Duration) {
   deadline = @bus.now + time
   while @bus.run_until(deadline) { @has_interrupt = true }
 }
+
+// Each frame carries its message's number, which is `earlier_count` plus its ticket.
+fn Awkward.is_this_drivers(self, transmission: Transmission) -> Bool {
+  transmission.frame.payload().be32(0) is some(number) and number >= @earlier_count
+}
+
+fn Awkward.next_number(self) -> Int { @earlier_count + @model.accepted_count }
 
 fn Awkward.before_access(edit self) {
   if @conditions.has_slow_registers and @rng.chance(0.3) { @pass(1us * @rng.below(200)) }
@@ -90,7 +101,7 @@ Awkward is Controller {
   fn errors(edit self) -> Errors {
     @before_access()
     errors = with Controller = edit @bus { Controller.errors() }
-    @model.errors.see_wire(@bus.delivered.find_last_where(sent => sent.sender != :other_node))
+    @model.errors.see_wire(@bus.delivered.find_last_where(sent => @is_this_drivers(sent)))
     @model.errors.see_errors(errors)
     errors
   }
@@ -129,6 +140,13 @@ fn Ride.new<n>(settings: Settings, conditions: Conditions, seed: u32) -> Ride<n>
   Ride { driver: Driver<n>(settings), world, deadline_rng: random.stream(seed, 3) }
 }
 
+// Leaves the controller just as it is, even in the middle of a withdrawal or an outage.
+fn Ride.make_new_driver<n>(edit self, settings: Settings) {
+  @world.earlier_count = @world.next_number()
+  @world.model = Model(n, settings)
+  self = Ride { driver: Driver<n>(settings), world: @world, deadline_rng: @deadline_rng }
+}
+
 // Some are already past, and many are the same, so that they come due together.
 fn Ride.random_deadline<n>(edit self) -> Duration? {
   if not @world.conditions.has_deadlines { return none }
@@ -141,9 +159,8 @@ fn Ride.random_deadline<n>(edit self) -> Duration? {
   }
 }
 
-// Each frame carries its ticket, so that the wire shows which message it was.
 fn Ride.send<n>(edit self, id: Id, kind: Kind) {
-  frame = Frame(id, u32(@world.model.accepted_count).be_bytes())
+  frame = Frame(id, u32(@world.next_number()).be_bytes())
   deadline = @random_deadline()
   accepted: Accepted? = @driver.send(frame, kind, deadline) catch _ { none }
   expect accepted == @world.model.send(frame, kind, deadline)
@@ -152,7 +169,7 @@ fn Ride.send<n>(edit self, id: Id, kind: Kind) {
 }
 
 fn Ride.send_record<n>(edit self, id: Id, count: Size) {
-  payloads = List.filled_by(count, at => u32(@world.model.accepted_count + at).be_bytes())
+  payloads = List.filled_by(count, at => u32(@world.next_number() + at).be_bytes())
   deadline = @random_deadline()
   expected = @world.model.send_record(payloads.map(payload => Frame(id, payload)), deadline)
   record = @driver.send_record(id, payloads.map(payload => payload[..]), deadline) catch _ {
@@ -223,7 +240,23 @@ fn Ride.finish<n>(edit self) {
   panic("the driver never came to rest")
 }
 
-// Takes a ride, lets the driver finish, and compares its results with what crossed the wire.
+// Lets the driver finish, and compares its results with what crossed the wire.
+fn Ride.finish_and_check<n>(edit self) {
+  @finish()
+
+  tickets = @receipts.map(receipt => Int(receipt.ticket))
+  expect tickets.sorted() == List.filled_by(@world.model.accepted_count, ticket => ticket)
+
+  // What was reported as sent crossed the wire once and in order, and nothing else did.
+  sent = @receipts.filter(receipt => receipt.outcome == :sent)
+  expected = sent.sorted_by(receipt => receipt.ticket).map(receipt => receipt.frame)
+  own = @world.bus.delivered.filter(transmission => @world.is_this_drivers(transmission))
+  wire = own.map(transmission => transmission.frame)
+  for id in ids {
+    expect wire.filter(frame => frame.id == id) == expected.filter(frame => frame.id == id)
+  }
+}
+
 fn checked_ride<n>(
   settings: Settings,
   conditions: Conditions,
@@ -232,19 +265,7 @@ fn checked_ride<n>(
 ) -> Ride<n> {
   var rng = random.stream(seed, 0), ride = Ride<n>(settings, conditions, seed)
   for _ in 0..step_count { ride.take_step(edit rng) }
-  ride.finish()
-
-  tickets = ride.receipts.map(receipt => Int(receipt.ticket))
-  expect tickets.sorted() == List.filled_by(ride.world.model.accepted_count, ticket => ticket)
-
-  // What was reported as sent crossed the wire once and in order, and nothing else did.
-  sent = ride.receipts.filter(receipt => receipt.outcome == :sent)
-  expected = sent.sorted_by(receipt => receipt.ticket).map(receipt => receipt.frame)
-  wire = ride.world.bus.delivered.map(transmission => transmission.frame)
-  for id in ids {
-    expect wire.filter(frame => frame.id == id) == expected.filter(frame => frame.id == id)
-  }
-
+  ride.finish_and_check()
   ride
 }
 
@@ -365,6 +386,50 @@ test "the rules hold through one outage after another" (conditions: Conditions, 
     }
 
     ride.world.pass(3ms)
+  }
+}
+
+test "the rules hold whatever earlier drivers left in the controller" (
+  conditions: Conditions,
+  seed: u32,
+) {
+  var rng = random.stream(seed, 0), ride = Ride<6>(random_settings(seed), conditions, seed)
+  for _ in 0..30 {
+    if conditions.is_noisy and rng.chance(0.2) { ride.world.bus.add_noise(8ms) }
+
+    // Some are replaced before their first service, or while they wait for the last one's frames.
+    for _ in 0..rng.below(30) { ride.take_step(edit rng) }
+    if rng.chance(0.3) { ride.finish_and_check() }
+    ride.make_new_driver(random_settings(u32(rng.below(1000))))
+  }
+}
+
+// This judges by the wire alone.
+test "no frame of an old driver's starts after the new one's first service" (
+  is_noisy: Bool,
+  drops_frames_when_off: Bool,
+  seed: u32,
+) {
+  conditions = Conditions {
+    is_noisy,
+    has_deadlines: true,
+    has_records: true,
+    has_slow_registers: false,
+    has_slow_withdrawals: false,
+    drops_frames_when_off,
+  }
+
+  var rng = random.stream(seed, 0), ride = Ride<6>(rig.settings, conditions, seed)
+  for _ in 0..100 { ride.take_step(edit rng) }
+  ride.make_new_driver(rig.settings)
+  handed_over_at = ride.world.bus.now
+  ride.service()
+  for _ in 0..rng.below(100) { ride.take_step(edit rng) }
+  ride.finish_and_check()
+  for sent in ride.world.bus.delivered {
+    expect sent.start < handed_over_at
+      or sent.sender == :other_node
+      or ride.world.is_this_drivers(sent)
   }
 }
 
