@@ -7,13 +7,14 @@ None.
 1. My urgent message never sits behind chatter, however many messages are overdue. When all three mailboxes hold less urgent messages, a withdrawal begins at the next service, unless mine is overdue. A queue full of chatter doesn't keep my message out.
 2. Nothing is sent twice. A message that left during its withdrawal is never queued again.
 3. Messages that share an identifier go out in the order that I gave them.
-4. I get exactly one result for every message. It says "sent" exactly when the message crossed the wire, and "expired" only of an overdue message that never did.
+4. I get exactly one result for every message, unless I replace its driver first. It says "sent" exactly when the message crossed the wire, and "expired" only of an overdue message that never did.
 5. An interrupt's work has a fixed ceiling, whatever is waiting or overdue, and whatever the controller does.
 6. Being forced off the wire loses no message, and the driver comes back by itself.
 7. Nothing stale is put on the wire. A service never hands the controller an overdue message, and never leaves one in a mailbox unless its withdrawal has begun.
 8. A record is accepted whole, or the driver is left just as it was.
 9. Each frame of a record has the identifier, the payload and the deadline that I gave.
 10. A program that adds the package as README.md says can be released.
+11. Whatever the controller held when my driver was made, the driver never loads a pending mailbox, and says "sent" only of my message that crossed the wire.
 
 ## Other rules that a user would notice
 **The bus**
@@ -43,6 +44,10 @@ None.
 - Only a service judges time. A deadline that's already past is accepted, and until it has its result, an overdue message takes room and can be replaced, evicted or canceled.
 - An expiry doesn't count as a sent message, and moves no pause or restart.
 - While an overdue message is left at the front of the queue, less urgent ones are withdrawn, in case a message behind it needs their mailboxes. They go out later, unless they expire first.
+
+**A new driver**
+- It takes nothing over from the old one. It counts outages from none, and to its first service an error counter has climbed from 0, so one that's at 96 or beyond starts a pause.
+- An old frame that leaves doesn't count as a sent message, so it doesn't end the doubling of `restart_delay`.
 
 **Errors**
 - Critical messages are retried through any noise, so one of them can force the controller off the wire where a pause might have avoided that.

@@ -44,11 +44,23 @@ That prints `0x400 replaced`, `0x010 sent` and `0x400 sent`. For a longer ride, 
 | `cancel(ticket)` | Stops a message, unless it's too late. |
 | `service(now)` | Does all the work with the controller. Call it at each interrupt, including those for errors, after sending or canceling, and at the last report's `wake_at`. |
 
-Every accepted message gets one receipt: `sent`, `replaced`, `evicted`, `canceled` or `expired`. It's returned by the call that settled it, so look at what `send`, `send_record` and `cancel` return as well as at each report.
+Every accepted message gets one receipt, unless you replace its driver first: `sent`, `replaced`, `evicted`, `canceled` or `expired`. It's returned by the call that settled it, so look at what `send`, `send_record` and `cancel` return as well as at each report.
 
 For a real controller, provide the five operations of the `Controller` port in can.stet. It needs an interrupt when a frame has left, when a withdrawal finishes, and at each error. If it lacks one of those, also call `service` from a timer. Otherwise your brake can wait for ever on a withdrawal that the driver never hears the end of.
 
 Calls on one driver mustn't overlap, so mask the interrupt around those that you make outside its handler.
+
+### A new driver on a busy controller
+You can make a new driver at any time, to change a setting or because your program has restarted and the controller hasn't. It can't know what was left in the mailboxes, so it has one rule:
+- At its first service, it asks for every frame that's still pending, even if it has nothing to send. So service it as soon as it's made.
+- It loads nothing until all of those have left or come back, not even a critical message. It then loads as usual, in the very service that finds this so. An idle controller causes no wait.
+- Those frames aren't its messages. It gives no result for them, and never queues them.
+- Meanwhile it accepts, replaces, cancels and expires messages, backs off and restarts the controller as usual.
+
+That has these limits:
+- **The old driver's unsettled messages get no result.** One that was in a mailbox may or may not have left, and one that was waiting never will. Don't service the old driver again to find out.
+- **A ticket means nothing to another driver.** Each numbers its own from 0, so an old ticket could cancel a new message.
+- **A mailbox that was never loaded mustn't read as pending.** Have your `status` say `withdrawn` or `sent` of it, or the driver may wait for it for ever, and send nothing.
 
 ### Records
 To send more than eight bytes, split them into payloads and pass those in one call. The payloads may differ in length, and each frame gets the identifier and any deadline.

@@ -98,6 +98,7 @@ pub port Controller {
   withdraw(mailbox: Mailbox)
 
   // A controller may also withdraw a frame unasked, as some do when they're forced off the wire.
+  // A mailbox that was never loaded mustn't read as pending, or a new driver waits for it for ever.
   status(mailbox: Mailbox) -> MailboxStatus
 
   errors() -> Errors

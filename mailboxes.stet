@@ -10,6 +10,7 @@ part terms
 import ./can { Controller, Errors, Frame, Id, Mailbox, mailbox_count, max_payload_size }
 import ./deadlines { sooner }
 import ./health { Health }
+import ./leftovers { Leftovers }
 import ./message as messages { Message, blank }
 import ./queue { Queue, level_count, max_steps, steps }
 
@@ -117,12 +118,15 @@ pub type Driver<n> {
   slots: [Loaded?; mailbox_count] = [none; mailbox_count],
   accepted_count: Int = 0,
   health: Health,
+  leftovers: Leftovers = Leftovers(),
 }
   claim @waiting.size + @loaded_count() <= n + mailbox_count
 
   // No message is held twice, and the next ticket is later than any that is held.
   claim every ticket: Ticket { @copies(ticket) <= Int(Int(ticket) < @accepted_count) }
 
+// The controller needn't be idle. The driver withdraws whatever is pending before it loads
+// anything.
 pub fn Driver.new<n>(settings: Settings) -> Driver<n> {
   require n > 0
   claim result.health.settings == settings and result.health.is_untroubled()
@@ -467,7 +471,8 @@ pub fn Driver.service<n>(edit self, now: Duration) -> Report uses Controller {
   var report = Report {}
   @expire_waiting(now, edit report)
   @clear_out(now, edit report)
-  @refill(now, edit report)
+  @leftovers.clear_out()
+  if @leftovers.are_gone() { @refill(now, edit report) }
 
   @health.plan_restart(now, has_sent: report.receipts().any(receipt => receipt.outcome == :sent))
   if @health.take_restart(now) { Controller.restart() }

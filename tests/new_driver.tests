@@ -1,4 +1,6 @@
-import ./rig { brake, trip }
+import ../can { Controller, Errors, MailboxStatus }
+import ../mailboxes { Driver }
+import ./rig { brake, frame, settings, trip }
 import ./timed { Timed }
 
 // Makes the old driver's first service, and replaces it at 50 microseconds.
@@ -13,8 +15,65 @@ test "a new driver's brake follows the old one's frame, and is reported once it 
   rig.send(trip)
   rig.hand_over()
   rig.send(brake)
-  rig.service()
-  rig.run_until(1s)
+  rig.finish()
   expect rig.arrivals() == [(trip, 130us), (brake, 260us)]
   expect rig.results == [(0, :sent, 260us)]
+}
+
+test "frames that come back at once make way in the first service, and are never sent" {
+  var rig = Timed<32> {}
+  for _ in 0..3 { rig.bus.send_from_other_node(frame(0x100)) }
+  for number in 0x600..=0x602 { rig.send(frame(number)) }
+  rig.hand_over()
+  rig.send(brake)
+  rig.finish()
+  expect rig.arrivals()
+    == [(frame(0x100), 130us), (brake, 260us), (frame(0x100), 390us), (frame(0x100), 520us)]
+  expect rig.results == [(0, :sent, 260us)]
+}
+
+test "an old frame that's ruined isn't tried again, or taken for a new one with its identifier" {
+  var rig = Timed<32> {}
+  rig.bus.add_noise(100us)
+  rig.send(frame(0x600, 1))
+  rig.hand_over()
+  rig.send(frame(0x600, 2))
+  rig.finish()
+  expect rig.arrivals() == [(frame(0x600, 2), 260us)]
+  expect rig.results == [(0, :sent, 260us)]
+}
+
+test "a new driver asks for the old frames even if it has nothing to send" {
+  var rig = Timed<32> {}
+  for number in 0x600..=0x602 { rig.send(frame(number)) }
+  rig.hand_over()
+  rig.finish()
+  expect rig.arrivals() == [(trip, 130us)] and rig.results.is_empty()
+}
+
+test "a message expires on time while an old frame is leaving" {
+  var rig = Timed<32> {}
+  rig.send(trip)
+  rig.hand_over()
+  rig.send(brake, deadline: 100us)
+  rig.finish()
+  expect rig.delivered() == [trip] and rig.results == [(0, :expired, 100us)]
+}
+
+test "a new driver restarts a controller that gives nothing back while it's off the wire" {
+  var driver = Driver<32>(settings)
+  _ = driver.send(brake)
+  for now in [0s, 10ms] {
+    Controller.errors.answer_next(Errors { is_bus_off: true })
+    for _ in 0..if now == 0s { 6 } else { 3 } { Controller.status.answer_next(:pending) }
+    expect driver.service(now).receipts().is_empty()
+  }
+
+  expect Controller.restart.calls.size == 1 and Controller.load never called
+  expect Controller.withdraw.calls.map(call => call.args.mailbox) == [0, 1, 2]
+
+  Controller.errors.answer_next(Errors {})
+  for status in [MailboxStatus.sent, :withdrawn, :sent] { Controller.status.answer_next(status) }
+  expect driver.service(11ms).receipts().is_empty()
+  expect Controller.load.calls.map(call => call.args.frame) == [brake]
 }

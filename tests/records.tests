@@ -9,12 +9,6 @@ const trip_log = Id.standard(0x600)
 
 fn part(byte: u8) -> Frame { Frame(trip_log, [byte]) }
 
-// Makes the first service, and lets everything finish.
-fn Timed.finish<n>(edit self) {
-  @service()
-  @run_until(1s)
-}
-
 test "a record's payloads arrive as they were given, whatever their lengths" {
   var rig = Timed<32> {}
   expect rig.send_record(trip_log, ["scooters", [7], []]) == [0, 1, 2]

@@ -58,6 +58,12 @@ pub fn Timed.run_until<n>(edit self, end: Duration) {
   while @bus.run_until(min(end, @wake_at() else end)) or @wake_at() == @bus.now { @service() }
 }
 
+// Makes the first service, and lets everything finish.
+pub fn Timed.finish<n>(edit self) {
+  @service()
+  @run_until(1s)
+}
+
 pub fn Timed.errors<n>(edit self) -> Errors {
   with Controller = edit @bus { Controller.errors() }
 }
