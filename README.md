@@ -102,8 +102,8 @@ These hold whatever the controller answers, as long as it does answer. They aren
 **Urgency**
 - **The lower of two identifiers in one format is the more urgent.** Between formats, only the top 11 of an extended identifier's 29 bits count, and the standard one wins a tie. That's how CAN does it, so `Id.extended(0x400)` outranks a brake at `Id.standard(0x010)`. `last_critical` is compared in the same way.
 - **Chatter gives way.** After a service, any message in a mailbox that's less urgent than a waiting one is being withdrawn. If all three were in the way of one that isn't overdue, that service asked for a withdrawal, or found that one had already finished.
-- **The most urgent message is loaded if it can be.** A service leaves it waiting only if all three mailboxes are in use, one holds the same identifier, errors hold it back, or it's overdue. Those behind it then wait too, even if a mailbox is free.
-- **Nothing is withdrawn without a reason.** It was replaced or canceled, it's overdue, errors hold it back, or a more urgent message was waiting, even an overdue one.
+- **The most urgent message is loaded if it can be.** A service leaves it waiting only if all three mailboxes are in use, one holds the same identifier, errors hold it back, it's overdue, or an earlier driver's frame is still pending. Those behind it then wait too, even if a mailbox is free.
+- **Nothing is withdrawn without a reason.** It was replaced or canceled, it's overdue, errors hold it back, a more urgent message was waiting, even an overdue one, or an earlier driver left it pending.
 - **Chatter can't fill the queue against you.** `send` refuses a message only when the queue is full and none in it is less urgent. It evicts only from a full queue, only the least urgent message, and only for a more urgent one. Overdue messages count until they expire.
 - **Messages that share an identifier reach the controller oldest first,** and one at a time.
 
@@ -113,6 +113,11 @@ These hold whatever the controller answers, as long as it does answer. They aren
 - **Replacing and canceling take effect.** A waiting message gets its receipt at once. One in a mailbox is asked for at the next service, and gets its receipt if it comes back in that service. One that comes back later gets it too, but that's only tested.
 - **No message is lost, altered or reported twice.** After each call, every message that the driver held either is still held as it was, or has had one receipt.
 - **A frame reads back as you built it,** with the same number, format and payload.
+
+**A new driver**
+- **A pending mailbox is never loaded.** The driver loads one only after the controller has said that it isn't pending, and then not again until it has said so again. A new driver takes none to be free.
+- **It clears out what was left.** After its first service, each mailbox has either been found not to be pending, or been asked for. Every service looks again at those that remain. Nothing is loaded until they've all gone, and the service that finds this so loads all that it can.
+- **Those frames get no receipt, and are never queued.** A receipt says `sent` only of a message that this driver loaded into that mailbox.
 
 **Records**
 - **A record is accepted whole, or the driver is left just as it was.** Each frame needs a place in the queue that's free or holds a less urgent message. The record is refused exactly when there are too few of those.
@@ -148,7 +153,7 @@ The proofs are about one call at a time, and stop at the `Controller` port. So t
 - That a program which adds the package can be released. test/release.sh tries the example above, each call at five capacities, and a library for C.
 - The simulator.
 
-Random rides compare the driver with a plain model and with what crossed the wire, while the bus moves between any two register accesses. The model judges each load, withdrawal, expiry, restart and `wake_at`, in noise too. The rides use random settings, deadlines and records, and capacities of 1, 6 and 32.
+Random rides compare the driver with a plain model and with what crossed the wire, while the bus moves between any two register accesses. The model judges each load, withdrawal, expiry, restart and `wake_at`, in noise too. The rides use random settings, deadlines and records, and capacities of 1, 6 and 32. Some replace the driver at random, whatever the controller holds.
 
 It hasn't run on hardware. The simulator works in whole frames, and all nodes agree on whether one arrived. On a real CAN bus, an error in a frame's last bit can make the controller repeat one that a receiver has already accepted.
 

@@ -1,7 +1,7 @@
 // The frames that were in the mailboxes before this driver was made. It can't know what they are,
 // so it asks for them all, and doesn't care whether they leave or come back.
 
-import ./can { Controller, mailbox_count }
+import ./can { Controller, Mailbox, mailbox_count }
 
 type Leftover = unknown | withdrawing | gone
 
@@ -13,6 +13,13 @@ pub fn Leftovers.are_gone(self) -> Bool { @frames.all(frame => frame == :gone) }
 
 // Asks for each frame that's still pending, unless it already has, and sees which have gone.
 pub fn Leftovers.clear_out(edit self) {
+  claim every mailbox in 0..mailbox_count { @has_dealt_with(mailbox, old self) }
+  claim every mailbox in 0..mailbox_count {
+    (old self).needs_asking(mailbox) == Controller.withdraw(mailbox) called
+  }
+
+  claim Controller.status.calls.size <= 6 and Controller.withdraw.calls.size <= 3
+
   for mailbox in 0..mailbox_count {
     if @frames[mailbox] == :unknown {
       is_pending = Controller.status(mailbox) == :pending
@@ -25,4 +32,30 @@ pub fn Leftovers.clear_out(edit self) {
       @frames[mailbox] = :gone
     }
   }
+}
+
+// The rest of this file is for the driver's claims.
+
+pub spec fn Leftovers.is_unknown(self, mailbox: Mailbox) -> Bool { @frames[mailbox] == :unknown }
+pub spec fn Leftovers.is_gone(self, mailbox: Mailbox) -> Bool { @frames[mailbox] == :gone }
+
+// This is the first look at the mailbox, and the controller has said that it's pending.
+pub spec fn Leftovers.needs_asking(self, mailbox: Mailbox) -> Bool {
+  @is_unknown(mailbox) and Controller.status(mailbox) returned :pending
+}
+
+// The frame counts as gone just if the controller has said so. Otherwise it's pending, and has been
+// asked for.
+pub spec fn Leftovers.has_dealt_with(self, mailbox: Mailbox, before: Leftovers) -> Bool {
+  if before.is_gone(mailbox) or has_finished(mailbox) {
+    @is_gone(mailbox)
+  } else {
+    @frames[mailbox] == :withdrawing
+      and Controller.status(mailbox) returned :pending
+      and (before.frames[mailbox] == :withdrawing or Controller.withdraw(mailbox) called)
+  }
+}
+
+pub spec fn has_finished(mailbox: Mailbox) -> Bool {
+  Controller.status(mailbox) returned :sent or Controller.status(mailbox) returned :withdrawn
 }

@@ -10,7 +10,7 @@ part terms
 import ./can { Controller, Errors, Frame, Id, Mailbox, mailbox_count, max_payload_size }
 import ./deadlines { sooner }
 import ./health { Health }
-import ./leftovers { Leftovers }
+import ./leftovers { Leftovers, has_finished }
 import ./message as messages { Message, blank }
 import ./queue { Queue, level_count, max_steps, steps }
 
@@ -122,6 +122,9 @@ pub type Driver<n> {
 }
   claim @waiting.size + @loaded_count() <= n + mailbox_count
 
+  // Its messages never share the mailboxes with an earlier driver's.
+  claim @leftovers.are_gone() or @loaded_count() == 0
+
   // No message is held twice, and the next ticket is later than any that is held.
   claim every ticket: Ticket { @copies(ticket) <= Int(Int(ticket) < @accepted_count) }
 
@@ -130,6 +133,7 @@ pub type Driver<n> {
 pub fn Driver.new<n>(settings: Settings) -> Driver<n> {
   require n > 0
   claim result.health.settings == settings and result.health.is_untroubled()
+  claim every mailbox in 0..mailbox_count { result.leftovers.is_unknown(mailbox) }
 
   Driver { waiting: Queue.new(), health: Health(settings) }
 }
@@ -195,7 +199,7 @@ pub fn Driver.send<n>(
     }
   }
 
-  claim @health == old @health
+  claim @health == old @health and @leftovers == old @leftovers
 
   // In the mailboxes, it marks just the readings that it outdates.
   claim @has_same_mailboxes(old self)
@@ -310,7 +314,7 @@ pub fn Driver.send_record<n>(
 
   // Nothing else is lost, added or altered.
   claim if succeeds { @has_added(result, old self) }
-  claim @slots == old @slots and @health == old @health
+  claim @slots == old @slots and @health == old @health and @leftovers == old @leftovers
 
   if not @has_room_for(payloads.size, id) { fail Full {} }
 
@@ -358,7 +362,7 @@ pub fn Driver.cancel<n>(edit self, ticket: Ticket) -> Receipt? {
     receipt.ticket == ticket and receipt.outcome == :canceled and (old self).has_waiting(receipt)
   }
 
-  claim @health == old @health
+  claim @health == old @health and @leftovers == old @leftovers
 
   // In the mailboxes, it marks just this message.
   claim @has_same_mailboxes(old self)
@@ -400,11 +404,25 @@ pub fn Driver.service<n>(edit self, now: Duration) -> Report uses Controller {
 
   // It looks at every mailbox that's in use, and loads all that it can.
   claim every mailbox in 0..mailbox_count { (old self).is_polled(mailbox) }
-  claim not @could_load(now) and @has_given_frames(old self)
+  claim not (@leftovers.are_gone() and @could_load(now)) and @has_given_frames(old self)
+
+  // It never loads a pending mailbox, or leaves one for a later service to take as free.
+  claim before Controller.load(mailbox, _) { (old self).knows_idle(mailbox) }
+  claim every mailbox in 0..mailbox_count {
+    if @is_free(mailbox) { (old self).knows_idle(mailbox) }
+  }
+
+  // It asks for what an earlier driver left pending, and loads nothing until all of that has gone.
+  claim every mailbox in 0..mailbox_count { @leftovers.has_dealt_with(mailbox, old @leftovers) }
+  claim before Controller.load(_, _) {
+    every mailbox in 0..mailbox_count { (old @leftovers).is_gone(mailbox) or has_finished(mailbox) }
+  }
 
   // It withdraws nothing without a reason.
   claim every mailbox in 0..mailbox_count {
-    (old self).has_to_yield(mailbox, @health, now) or not Controller.withdraw(mailbox) called
+    (old self).has_to_yield(mailbox, @health, now)
+      or (old @leftovers).needs_asking(mailbox)
+      or not Controller.withdraw(mailbox) called
   }
 
   // The claims above excuse what errors hold back. On the wire that's never a critical message, and
@@ -470,8 +488,7 @@ pub fn Driver.service<n>(edit self, now: Duration) -> Report uses Controller {
 
   var report = Report {}
   @expire_waiting(now, edit report)
-  @clear_out(now, edit report)
-  @leftovers.clear_out()
+  if @leftovers.are_gone() { @clear_out(now, edit report) } else { @leftovers.clear_out() }
   if @leftovers.are_gone() { @refill(now, edit report) }
 
   @health.plan_restart(now, has_sent: report.receipts().any(receipt => receipt.outcome == :sent))
@@ -580,11 +597,16 @@ fn Driver.may_stay<n>(self, loaded: Loaded, now: Duration) -> Bool {
 // could tell whether a message behind that one needs the mailboxes.
 fn Driver.refill<n>(edit self, now: Duration, edit report: Report) {
   proved require report.count + @loaded_count() <= max_receipts
-  proved require @none_overstays(now)
+  proved require @none_overstays(now) and @leftovers.are_gone()
+  claim before Controller.load(mailbox, _) { (old self).knows_idle(mailbox) }
+  claim every mailbox in 0..mailbox_count {
+    if @is_free(mailbox) { (old self).knows_idle(mailbox) }
+  }
+
   claim @none_overstays(now)
   claim @has_told_controller(old self)
   claim if (old self).in_the_way_count() == mailbox_count { Controller.withdraw called }
-  claim controller_calls() <= 12
+  claim controller_calls() <= 2 * (old self).moves_left()
   claim steps() <= 6 * max_steps(n + mailbox_count)
   claim @heeds_controller(old self, report)
   claim (old self).owns_all_finished()
@@ -623,9 +645,14 @@ fn Driver.refill<n>(edit self, now: Duration, edit report: Report) {
       }
     }
 
+    invariant every mailbox in 0..mailbox_count {
+      (@slots[mailbox] is not none and not @is_in_the_way(mailbox))
+        or not Controller.load(mailbox) called
+    }
+
     invariant controller_calls() <= 2 * move
     invariant steps() <= move * max_steps(n + mailbox_count)
-    invariant move + @moves_left() <= 2 * mailbox_count
+    invariant move + @moves_left() <= (old self).moves_left()
     invariant report.count + @in_the_way_count() <= max_receipts
 
     next = @waiting.first() else return
@@ -675,14 +702,15 @@ fn Driver.least_urgent_behind<n>(self, id: Id) -> Mailbox? {
 
 // Moves the first waiting message to a mailbox.
 fn Driver.load_first<n>(edit self, mailbox: Mailbox, now: Duration) {
-  proved require @slots[mailbox] is none
+  proved require @slots[mailbox] is none and @leftovers.are_gone()
   proved require @waiting.size > 0 and @is_next_of_its_id(@waiting.messages()[0].frame)
   proved require not @waiting.messages()[0].is_overdue(now)
 
   // The controller only gets the oldest message with an identifier, once the one before is gone,
   // and never one that's overdue.
   claim before Controller.load(target, frame) {
-    old @slots[target] is none
+    target == mailbox
+      and old @slots[target] is none
       and (old self).is_next_of_its_id(frame)
       and not (old @waiting).messages()[0].is_overdue(now)
   }

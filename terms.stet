@@ -286,6 +286,16 @@ spec fn Driver.is_next_of_its_id<n>(self, frame: Frame) -> Bool {
 
 // Agreeing with the controller.
 
+// The driver has no message in the mailbox, and has seen any earlier driver's frame go from it.
+spec fn Driver.is_free<n>(self, mailbox: Mailbox) -> Bool {
+  @slots[mailbox] is none and @leftovers.is_gone(mailbox)
+}
+
+// The mailbox was free here, or the controller has said that it's finished. It hasn't been loaded.
+spec fn Driver.knows_idle<n>(self, mailbox: Mailbox) -> Bool {
+  (@is_free(mailbox) or has_finished(mailbox)) and not Controller.load(mailbox) called
+}
+
 spec fn Driver.is_withdrawing<n>(self, mailbox: Mailbox) -> Bool {
   @slots[mailbox] is some(loaded) and loaded.is_withdrawing
 }
@@ -320,7 +330,8 @@ spec fn Driver.heeds_controller<n>(self, before: Driver<n>, report: Report) -> B
 
 // The controller has sent this mailbox's message, or has given back one that's no longer wanted.
 spec fn Driver.is_settled<n>(self, mailbox: Mailbox, now: Duration) -> Bool {
-  Controller.status(mailbox) returned :sent or @is_given_up(mailbox, now)
+  (@slots[mailbox] is not none and Controller.status(mailbox) returned :sent)
+    or @is_given_up(mailbox, now)
 }
 
 spec fn Driver.is_given_up<n>(self, mailbox: Mailbox, now: Duration) -> Bool {
@@ -362,10 +373,6 @@ spec fn Driver.marks_nothing<n>(self, before: Driver<n>) -> Bool {
   every mailbox in 0..mailbox_count {
     if @drop_reason(mailbox) is not none { @has_kept(mailbox, before) }
   }
-}
-
-spec fn has_finished(mailbox: Mailbox) -> Bool {
-  Controller.status(mailbox) returned :sent or Controller.status(mailbox) returned :withdrawn
 }
 
 // No result has been read from a mailbox that's free in this driver.
