@@ -1,3 +1,4 @@
+import random
 import ./can { Id }
 
 // One of these takes 130 microseconds.
@@ -95,4 +96,39 @@ test "the 32nd error forces the controller off, until a restart and 1408 quiet b
   bus.restart()
   bus.pass(2us + 130us)
   expect bus.errors() == Errors {} and bus.frames() == [frame(1)]
+}
+
+test "other nodes' frames arrive just when a plain list says, through noise and later frames" (
+  seed: u32,
+) {
+  var rng = random.new(seed), bus = Bus()
+  var given = List<(Duration, Frame)>(), bursts = List<(Duration, Duration)>()
+  for _ in 0..60 {
+    for _ in 0..rng.below(3) {
+      next = frame(rng.below(5), u8(rng.below(4)))
+      given.push((bus.now, next))
+      bus.send_from_other_node(next)
+    }
+
+    if rng.chance(0.1) {
+      length = 10us * rng.between(1, 50)
+      bursts.push((bus.now, bus.now + length))
+      bus.add_noise(length)
+    }
+
+    bus.pass(10us * rng.below(26))
+  }
+
+  bus.pass(1s)
+
+  var now = 0s, expected = List<(Frame, Duration)>()
+  while given.first() is some((earliest, _)) {
+    start = max(now, earliest)
+    now = start + 130us
+    if bursts.any(((from, to)) => from < now and start < to) { continue }
+    at = given.find_min_by(((time, waiting)) => (time > start, waiting.id)) else never
+    expected.push((given.remove(at).1, now))
+  }
+
+  expect bus.delivered.map(sent => (sent.frame, sent.end)) == expected
 }
