@@ -3,7 +3,8 @@
 
 pub module
 
-import ./can { Controller, Errors, Frame, Mailbox, MailboxStatus, mailbox_count }
+import sorted { SortedMap }
+import ./can { Controller, Errors, Frame, Id, Mailbox, MailboxStatus, mailbox_count }
 
 // These numbers are from the CAN standard.
 const transmit_penalty = 8
@@ -27,7 +28,10 @@ pub type Bus {
   pub delivered: List<Transmission> = [],
 
   slots: [Slot; mailbox_count] = [:withdrawn; mailbox_count],
-  other_frames: List<Frame> = [],
+
+  // Other nodes' undelivered frames, oldest first. No identifier is left here without any.
+  other_frames: SortedMap<Id, Deque<Frame>> = SortedMap(),
+
   has_interrupt: Bool = false,
 
   // Whether the driver has asked for the frame that's on the wire.
@@ -47,7 +51,9 @@ pub fn Bus.new(bit_time: Duration = 2us) -> Bus {
 }
 
 // Has another node send a frame as soon as it can win the bus.
-pub fn Bus.send_from_other_node(edit self, frame: Frame) { @other_frames.push(frame) }
+pub fn Bus.send_from_other_node(edit self, frame: Frame) {
+  @other_frames.get_or_insert(frame.id, Deque()).push_back(frame)
+}
 
 // Ruins every frame that's on the wire between now and the end of this time. It also holds up a
 // controller that's rejoining.
@@ -80,7 +86,7 @@ fn Bus.next_change(self) -> Duration? {
 // The lowest identifier wins. Mailboxes that tie go by their numbers and not by age, as in many
 // real controllers, so a careless driver gets its messages reordered.
 fn Bus.arbitration_winner(self) -> Transmission? {
-  var best: Frame? = @other_frames.min_by(frame => frame.id), sender = Sender.other_node
+  var best: Frame? = @next_other_frame(), sender = Sender.other_node
   for mailbox, slot in @slots {
     :pending(frame) = slot else continue
     if @link != :on or (best is some(rival) and rival.id <= frame.id) { continue }
@@ -91,6 +97,8 @@ fn Bus.arbitration_winner(self) -> Transmission? {
   frame = try best
   Transmission { frame, sender, start: @now, end: @now + @bit_time * bit_count(frame) }
 }
+
+fn Bus.next_other_frame(self) -> Frame? { (try @other_frames.first()).value.first() }
 
 // The most bits that a frame can take, counting stuffed bits and the gap after it.
 fn bit_count(frame: Frame) -> Int {
@@ -112,8 +120,10 @@ fn Bus.deliver(edit self, transmission: Transmission) {
       @has_interrupt = true
     }
     :other_node => {
-      at = @other_frames.find(transmission.frame) else panic("a frame is kept until it's delivered")
-      @other_frames.remove(at)
+      id = transmission.frame.id
+      edit frames = @other_frames.get(id) else panic("a frame is kept until it's delivered")
+      _ = frames.pop_front()
+      if frames.is_empty() { _ = @other_frames.remove(id) }
       if @receive_errors > 0 {
         @receive_errors = min(@receive_errors - 1, highest_receive_count_after_success)
       }
