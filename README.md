@@ -48,6 +48,8 @@ Every accepted message gets one receipt, unless you replace its driver first: `s
 
 For a real controller, provide the five operations of the `Controller` port in can.stet. It needs an interrupt when a frame has left, when a withdrawal finishes, and at each error. If it lacks one of those, also call `service` from a timer. Otherwise your brake can wait for ever on a withdrawal that the driver never hears the end of.
 
+**In your handler, clear the interrupt first, and then call `service`.** The bus doesn't stop for a service, so a frame can leave just after the driver has looked at its mailbox. Only that frame's interrupt brings another service. If you clear it afterward, you erase that one too, and the next brake can stay queued for good.
+
 Calls on one driver mustn't overlap, so mask the interrupt around those that you make outside its handler.
 
 ### A new driver on a busy controller

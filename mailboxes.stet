@@ -387,8 +387,9 @@ pub fn Driver.cancel<n>(edit self, ticket: Ticket) -> Receipt? {
 }
 
 // Expires overdue messages, collects results from the mailboxes and refills them. Call it for each
-// of the controller's interrupts, after sending or canceling messages, and at the last report's
-// `wake_at`. `now` is the time since any fixed moment, such as power-on, and mustn't wrap around.
+// of the controller's interrupts, once you've cleared it, after sending or canceling messages, and
+// at the last report's `wake_at`. `now` is the time since any fixed moment, such as power-on, and
+// mustn't wrap around.
 pub fn Driver.service<n>(edit self, now: Duration) -> Report uses Controller {
   // No message is left in the way of a more urgent one, unless its withdrawal has begun.
   claim every mailbox in 0..mailbox_count { not @is_in_the_way(mailbox) }

@@ -1,0 +1,68 @@
+// What README.md asks of the code that calls `service`.
+import ../can { Controller, Errors, Frame, Mailbox, MailboxStatus }
+import ../mailboxes { Driver }
+import ../simulator { Bus }
+import ./rig { brake, settings, speed }
+
+// A controller whose registers take 10 microseconds each, and whose interrupt stays raised until
+// it's cleared.
+type Slow { bus: Bus = Bus(), is_raised: Bool = false }
+
+fn Slow.pass(edit self, time: Duration) {
+  deadline = @bus.now + time
+  while @bus.run_until(deadline) { @is_raised = true }
+}
+
+Slow is Controller {
+  fn load(edit self, mailbox: Mailbox, frame: Frame) {
+    @pass(10us)
+    with Controller = edit @bus { Controller.load(mailbox, frame) }
+  }
+
+  fn withdraw(edit self, mailbox: Mailbox) {
+    @pass(10us)
+    with Controller = edit @bus { Controller.withdraw(mailbox) }
+  }
+
+  fn status(edit self, mailbox: Mailbox) -> MailboxStatus {
+    @pass(10us)
+    with Controller = edit @bus { Controller.status(mailbox) }
+  }
+
+  fn errors(edit self) -> Errors {
+    @pass(10us)
+    with Controller = edit @bus { Controller.errors() }
+  }
+
+  fn restart(self) { panic("this bus has no noise") }
+}
+
+fn Slow.handle(edit self, edit driver: Driver<32>, clears_first: Bool) {
+  now = @bus.now
+  if clears_first { @is_raised = false }
+  _ = with Controller = edit self { driver.service(now) }
+  if not clears_first { @is_raised = false }
+}
+
+// Sends a second brake this long after the first, and returns true if it never leaves.
+fn is_stranded(delay: Duration, clears_first: Bool) -> Bool {
+  var controller = Slow {}, driver = Driver<32>(settings)
+  _ = driver.send(brake)
+  _ = driver.send(speed)
+  controller.handle(edit driver, clears_first)
+  controller.pass(delay)
+  _ = driver.send(brake)
+  controller.handle(edit driver, clears_first)
+  for _ in 0..100 {
+    controller.pass(10us)
+    if controller.is_raised { controller.handle(edit driver, clears_first) }
+  }
+
+  controller.bus.delivered.count(sent => sent.frame == brake) < 2
+}
+
+test "a brake can be stranded if the interrupt is cleared after the service, but not before" {
+  delays = List.filled_by(200, micros => 1us * micros)
+  expect delays.any(delay => is_stranded(delay, clears_first: false))
+  expect not delays.any(delay => is_stranded(delay, clears_first: true))
+}
