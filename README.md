@@ -52,6 +52,22 @@ For a real controller, provide the five operations of the `Controller` port in c
 
 Calls on one driver mustn't overlap, so mask the interrupt around those that you make outside its handler.
 
+### The clock
+**The time that you pass to `service` mustn't wrap around.** A 32-bit count of microseconds does so every 71 minutes. The driver would then wait for a time that may never come, so a controller that's off the wire might never be restarted, and your brake would stay queued.
+
+Pass a 64-bit count of the time since a fixed moment, such as power-on, and use it for deadlines too. If your timer has only 32 bits, add up its differences:
+
+```stet
+type Uptime { last_count: u32 = 0, total: Duration = 0s }
+
+fn Uptime.now(edit self, count: u32) -> Duration {
+  @total += 1us * Int(count -% @last_count)
+  @last_count = count
+  @total
+}
+```
+That has to be called more often than the timer wraps, so call it from a periodic timer too, in case the bus is quiet. As with the driver, its calls mustn't overlap.
+
 ### A new driver on a busy controller
 You can make a new driver at any time, to change a setting or because your program has restarted and the controller hasn't. It can't know what was left in the mailboxes, so it has one rule:
 - At its first service, it asks for every frame that's still pending, even if it has nothing to send. So service it as soon as it's made.

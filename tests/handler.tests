@@ -2,7 +2,7 @@
 import ../can { Controller, Errors, Frame, Mailbox, MailboxStatus }
 import ../mailboxes { Driver }
 import ../simulator { Bus }
-import ./rig { brake, settings, speed }
+import ./rig { Rig, brake, settings, speed }
 
 // A controller whose registers take 10 microseconds each, and whose interrupt stays raised until
 // it's cleared.
@@ -65,4 +65,28 @@ test "a brake can be stranded if the interrupt is cleared after the service, but
   delays = List.filled_by(200, micros => 1us * micros)
   expect delays.any(delay => is_stranded(delay, clears_first: false))
   expect not delays.any(delay => is_stranded(delay, clears_first: true))
+}
+
+// This is README.md's way to widen a 32-bit count of microseconds.
+type Uptime { last_count: u32 = 0, total: Duration = 0s }
+
+fn Uptime.now(edit self, count: u32) -> Duration {
+  @total += 1us * Int(count -% @last_count)
+  @last_count = count
+  @total
+}
+
+test "with a widened count, the brake leaves on time though the timer wraps in an outage" {
+  var rig = Rig {}, uptime = Uptime {}
+  rig.coast(1us * (1 << 32) - 10ms)
+  rig.bus.add_noise(8ms)
+  rig.send([brake])
+  while rig.bus.delivered.is_empty() {
+    now = uptime.now(u32.wrap(rig.bus.now.micros()))
+    expect now == rig.bus.now and now < 1us * (1 << 32) + 10ms
+    report = with Controller = edit rig.bus { rig.driver.service(now) }
+    _ = rig.bus.run_until(report.wake_at else (now + 1s))
+  }
+
+  expect rig.bus.now > 1us * (1 << 32)
 }
