@@ -324,6 +324,8 @@ pub fn Driver.send_record<n>(
     invariant @free_count() == max((old self).free_count() - done, 0)
     invariant record.ticket_count == done and @accepted_count == old @accepted_count + done
     invariant record.dropped_count == max(done - (old self).free_count(), 0)
+
+    // A later frame never evicts an earlier one, since that's as urgent as itself.
     invariant every at in 0..done {
       @waiting.holds(Message {
         ticket: record.ticket_items[at],
