@@ -3,8 +3,7 @@
 
 pub module
 
-import sorted { SortedMap }
-import ./can { Controller, Errors, Frame, Id, Mailbox, MailboxStatus, mailbox_count }
+import ./can { Controller, Errors, Frame, Mailbox, MailboxStatus, mailbox_count }
 
 // These numbers are from the CAN standard.
 const transmit_penalty = 8
@@ -19,6 +18,13 @@ pub data Transmission { frame: Frame, sender: Sender, start: Duration, end: Dura
 type Slot = pending(Frame) | sent | withdrawn
 type Link = on | off | rejoining_at(Duration)
 
+// Another node's frame. They're numbered in the order that they're given.
+type OtherFrame { frame: Frame, number: Int }
+
+fn goes_before(a: OtherFrame, b: OtherFrame) -> Bool {
+  (a.frame.id, a.number) < (b.frame.id, b.number)
+}
+
 pub type Bus {
   bit_time: Duration,
   pub readonly now: Duration = 0s,
@@ -28,11 +34,12 @@ pub type Bus {
   pub delivered: List<Transmission> = [],
 
   slots: [Slot; mailbox_count] = [:withdrawn; mailbox_count],
-
-  // Other nodes' undelivered frames, oldest first. No identifier is left here without any.
-  other_frames: SortedMap<Id, Deque<Frame>> = SortedMap(),
-
   has_interrupt: Bool = false,
+
+  // A frame is out of this heap while it's on the wire, since a more urgent one may be given then.
+  other_frames: Heap<OtherFrame> = Heap(),
+  other_on_wire: OtherFrame? = none,
+  other_count: Int = 0,
 
   // Whether the driver has asked for the frame that's on the wire.
   has_late_withdrawal: Bool = false,
@@ -52,7 +59,8 @@ pub fn Bus.new(bit_time: Duration = 2us) -> Bus {
 
 // Has another node send a frame as soon as it can win the bus.
 pub fn Bus.send_from_other_node(edit self, frame: Frame) {
-  @other_frames.get_or_insert(frame.id, Deque()).push_back(frame)
+  @other_frames.push(OtherFrame { frame, number: @other_count }, goes_before)
+  @other_count += 1
 }
 
 // Ruins every frame that's on the wire between now and the end of this time. It also holds up a
@@ -69,7 +77,7 @@ pub fn Bus.add_noise(edit self, time: Duration) {
 // as in many real controllers, none when it has rejoined.
 pub fn Bus.run_until(edit self, deadline: Duration) -> Bool {
   while @now < deadline and not @has_interrupt {
-    if @wire is none { @wire = @arbitration_winner() }
+    if @wire is none { @arbitrate() }
     @now = min(deadline, @next_change() else deadline)
     if @wire is some(transmission) and transmission.end == @now { @finish(transmission) }
     if @link is :rejoining_at(time) and time <= @now { @rejoin() }
@@ -83,10 +91,15 @@ fn Bus.next_change(self) -> Duration? {
   if @link is :rejoining_at(time) { time } else { none }
 }
 
+fn Bus.arbitrate(edit self) {
+  @wire = @arbitration_winner()
+  if @wire?.sender == :other_node { @other_on_wire = @other_frames.pop(goes_before) }
+}
+
 // The lowest identifier wins. Mailboxes that tie go by their numbers and not by age, as in many
 // real controllers, so a careless driver gets its messages reordered.
 fn Bus.arbitration_winner(self) -> Transmission? {
-  var best: Frame? = @next_other_frame(), sender = Sender.other_node
+  var best: Frame? = @other_frames.peek()?.frame, sender = Sender.other_node
   for mailbox, slot in @slots {
     :pending(frame) = slot else continue
     if @link != :on or (best is some(rival) and rival.id <= frame.id) { continue }
@@ -98,8 +111,6 @@ fn Bus.arbitration_winner(self) -> Transmission? {
   Transmission { frame, sender, start: @now, end: @now + @bit_time * bit_count(frame) }
 }
 
-fn Bus.next_other_frame(self) -> Frame? { (try @other_frames.first()).value.first() }
-
 // The most bits that a frame can take, counting stuffed bits and the gap after it.
 fn bit_count(frame: Frame) -> Int {
   (if frame.id.is_extended() { 80 } else { 55 }) + 10 * frame.payload().size
@@ -108,6 +119,7 @@ fn bit_count(frame: Frame) -> Int {
 fn Bus.finish(edit self, transmission: Transmission) {
   if transmission.start < @noisy_until { @ruin(transmission) } else { @deliver(transmission) }
   @wire = none
+  @other_on_wire = none
   @has_late_withdrawal = false
 }
 
@@ -120,10 +132,6 @@ fn Bus.deliver(edit self, transmission: Transmission) {
       @has_interrupt = true
     }
     :other_node => {
-      id = transmission.frame.id
-      edit frames = @other_frames.get(id) else panic("a frame is kept until it's delivered")
-      _ = frames.pop_front()
-      if frames.is_empty() { _ = @other_frames.remove(id) }
       if @receive_errors > 0 {
         @receive_errors = min(@receive_errors - 1, highest_receive_count_after_success)
       }
@@ -133,6 +141,7 @@ fn Bus.deliver(edit self, transmission: Transmission) {
 
 // Counts an error. The frame will be tried again, unless the driver has asked for it.
 fn Bus.ruin(edit self, transmission: Transmission) {
+  if @other_on_wire is some(other) { @other_frames.push(other, goes_before) }
   if @link != :on { return }
   @has_interrupt = true
   match transmission.sender {
