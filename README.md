@@ -115,7 +115,7 @@ A service expires at most **4** waiting messages (`max_expiries`), so a report h
 | `rejoin_poll` | 1 ms | How often to look whether a restarted controller is back. |
 
 ## What's proved
-These hold whatever the controller answers, as long as it does answer. They aren't proved for every capacity n. All are proved for 1, 3, 16, 32, 256, 4096 and 65536, which proved.stet lists. Your own release doesn't prove them again for your capacity.
+These hold whatever the controller answers, as long as it does answer. They aren't proved for every capacity n. All are proved for 1, 3, 16, 32, 256, 4096 and 65536, which proved.stet lists. Your own release doesn't prove them again for your capacity, except where a claim of your own depends on them.
 
 **Urgency**
 - **The lower of two identifiers in one format is the more urgent.** Between formats, only the top 11 of an extended identifier's 29 bits count, and the standard one wins a tie. That's how CAN does it, so `Id.extended(0x400)` outranks a brake at `Id.standard(0x010)`. `last_critical` is compared in the same way.
@@ -169,7 +169,8 @@ The proofs are about one call at a time, and stop at the `Controller` port. So t
 - Which of several equally urgent messages is evicted, which of several mailboxes is withdrawn first, and that overdue messages at the front of the queue expire before others.
 - That a service doesn't search the queue in some other way. test/ceiling.stet checks that the slowest of 2,000 random services of a `Driver<65536>` takes at most a quarter as long as one search, both without deadlines and with most of the queue overdue.
 - That a program which adds the package can be released. test/release.sh tries the example above, each call at five capacities, and a library for C.
-- The simulator.
+- The advice above on clearing the interrupt, and on widening a 32-bit clock.
+- The simulator. test/traffic.stet checks that it takes under 5 s over 461,538 waiting frames, with five patterns of identifiers.
 
 Random rides compare the driver with a plain model and with what crossed the wire, while the bus moves between any two register accesses. The model judges each load, withdrawal, expiry, restart and `wake_at`, in noise too. The rides use random settings, deadlines and records, and capacities of 1, 6 and 32. Some replace the driver at random, whatever the controller holds.
 
