@@ -1,5 +1,5 @@
 # mailboxes
-A transmit driver for a CAN controller that has three mailboxes, so that a scooter's brake message never sits behind dashboard chatter. It queues messages by urgency, withdraws those that are in the way, replaces outdated readings, expires those that miss a deadline, backs off from errors and rejoins the bus after being forced off. It needs no heap, and comes with a simulated bus.
+A transmit driver for a CAN controller that has three mailboxes, so that a scooter's brake message never sits behind dashboard chatter. It queues messages by urgency, withdraws those that are in the way, replaces outdated readings, expires those that miss a deadline, backs off from errors and rejoins the bus after being forced off. It receives nothing, needs no heap, and comes with a simulated bus.
 
 ## Using it
 Add it with `stet add PATH scooter/mailboxes`, where PATH is this folder. Your program can then be released with `stet release`, whatever its driver's room.
@@ -100,7 +100,7 @@ fn log_trip(edit driver: Driver<32>, entry: [u8; 18], now: Duration) {
 **Being accepted whole doesn't promise that a record arrives whole.** From then on each frame is an ordinary event, with its own receipt. It can expire, be canceled or be evicted while the others are sent, and a more urgent message can go out between two frames. So your receiver has to be able to tell that a frame is missing, such as by a sequence number in each payload.
 
 ### Deadlines
-A message is overdue at a service whose time is at or after its deadline. If it's waiting, it expires, even in a pause or an outage. If it's in a mailbox, it's withdrawn, and expires unless it leaves anyway. `wake_at` covers deadlines, so you need no timer of your own for them.
+A message is overdue at a service whose time is at or after its deadline. If it's waiting, it expires, even in a pause or an outage. If it's in a mailbox, it's withdrawn, and expires unless it leaves anyway. `wake_at` covers deadlines, so you need no timer of your own for them. A message without a deadline waits through any outage, and may leave late.
 
 A service expires at most **4** waiting messages (`max_expiries`), so a report holds up to 7 receipts. While more are overdue, `wake_at` is the service's own time, so service again at once, and don't set a timer that would miss a time that has passed. Meanwhile a message waits only behind an overdue one that's at least as urgent.
 
@@ -174,7 +174,7 @@ The proofs are about one call at a time, and stop at the `Controller` port. So t
 
 Random rides compare the driver with a plain model and with what crossed the wire, while the bus moves between any two register accesses. The model judges each load, withdrawal, expiry, restart and `wake_at`, in noise too. The rides use random settings, deadlines and records, and capacities of 1, 6 and 32. Some replace the driver at random, whatever the controller holds.
 
-It hasn't run on hardware. The simulator works in whole frames, and all nodes agree on whether one arrived. On a real CAN bus, an error in a frame's last bit can make the controller repeat one that a receiver has already accepted.
+It hasn't run on hardware. The simulator works in whole frames, and all nodes agree on whether one arrived. On a real CAN bus, an error in a frame's last bit can make the controller repeat one that a receiver has already accepted, or deliver one that's reported as withdrawn. No driver can see that, so receivers have to allow for it.
 
 ## Speed
 bench/main.stet times the driver with its queue nearly full. These are from an x86-64 server. A service never searches the queue, but replacing, evicting and canceling do.
