@@ -2,7 +2,7 @@
 import ../can { Controller, Errors, Frame, Mailbox, MailboxStatus }
 import ../mailboxes { Driver }
 import ../simulator { Bus }
-import ./rig { Rig, brake, settings, speed }
+import ./rig { Rig, brake, capacity, settings, speed }
 
 // A controller whose registers take 10 microseconds each, and whose interrupt stays raised until
 // it's cleared.
@@ -77,10 +77,10 @@ fn Uptime.now(edit self, count: u32) -> Duration {
 }
 
 test "with a widened count, the brake leaves on time though the timer wraps in an outage" {
-  var rig = Rig {}, uptime = Uptime {}
+  var rig = Rig<capacity> {}, uptime = Uptime {}
   rig.coast(1us * (1 << 32) - 10ms)
   rig.bus.add_noise(8ms)
-  rig.send([brake])
+  rig.send(brake)
   while rig.bus.delivered.is_empty() {
     now = uptime.now(u32.wrap(rig.bus.now.micros()))
     expect now == rig.bus.now and now < 1us * (1 << 32) + 10ms

@@ -1,63 +1,61 @@
 import ../can { Controller, Errors, MailboxStatus }
 import ../mailboxes { Driver }
-import ./rig { brake, frame, settings, trip }
-import ./timed { Timed }
+import ./rig { Rig, brake, frame, settings, trip }
 
-// Makes the old driver's first service, and replaces it at 50 microseconds.
-fn Timed.hand_over<n>(edit self) {
-  @service()
+// Runs the old driver, and replaces it at 50 microseconds.
+fn Rig.hand_over<n>(edit self) {
   @run_until(50us)
   @make_new_driver()
 }
 
 test "a new driver's brake follows the old one's frame, and is reported once it has left" {
-  var rig = Timed<32> {}
+  var rig = Rig<32> {}
   rig.send(trip)
   rig.hand_over()
   rig.send(brake)
-  rig.finish()
+  rig.run_until(1s)
   expect rig.arrivals() == [(trip, 130us), (brake, 260us)]
-  expect rig.results == [(0, :sent, 260us)]
+  expect rig.results() == [(0, :sent, 260us)]
 }
 
 test "frames that come back at once make way in the first service, and are never sent" {
-  var rig = Timed<32> {}
+  var rig = Rig<32> {}
   for _ in 0..3 { rig.bus.send_from_other_node(frame(0x100)) }
   for number in 0x600..=0x602 { rig.send(frame(number)) }
   rig.hand_over()
   rig.send(brake)
-  rig.finish()
+  rig.run_until(1s)
   expect rig.arrivals()
     == [(frame(0x100), 130us), (brake, 260us), (frame(0x100), 390us), (frame(0x100), 520us)]
-  expect rig.results == [(0, :sent, 260us)]
+  expect rig.results() == [(0, :sent, 260us)]
 }
 
 test "an old frame that's ruined isn't tried again, or taken for a new one with its identifier" {
-  var rig = Timed<32> {}
+  var rig = Rig<32> {}
   rig.bus.add_noise(100us)
   rig.send(frame(0x600, 1))
   rig.hand_over()
   rig.send(frame(0x600, 2))
-  rig.finish()
+  rig.run_until(1s)
   expect rig.arrivals() == [(frame(0x600, 2), 260us)]
-  expect rig.results == [(0, :sent, 260us)]
+  expect rig.results() == [(0, :sent, 260us)]
 }
 
 test "a new driver asks for the old frames even if it has nothing to send" {
-  var rig = Timed<32> {}
+  var rig = Rig<32> {}
   for number in 0x600..=0x602 { rig.send(frame(number)) }
   rig.hand_over()
-  rig.finish()
-  expect rig.arrivals() == [(trip, 130us)] and rig.results.is_empty()
+  rig.run_until(1s)
+  expect rig.arrivals() == [(trip, 130us)] and rig.receipts.is_empty()
 }
 
 test "a message expires on time while an old frame is leaving" {
-  var rig = Timed<32> {}
+  var rig = Rig<32> {}
   rig.send(trip)
   rig.hand_over()
   rig.send(brake, deadline: 100us)
-  rig.finish()
-  expect rig.delivered() == [trip] and rig.results == [(0, :expired, 100us)]
+  rig.run_until(1s)
+  expect rig.delivered() == [trip] and rig.results() == [(0, :expired, 100us)]
 }
 
 test "a new driver restarts a controller that gives nothing back while it's off the wire" {

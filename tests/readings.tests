@@ -6,10 +6,10 @@ const faster = frame(0x400, 15)
 const fastest = frame(0x400, 20)
 
 test "only the newest reading goes out, whether the old one was waiting or in a mailbox" {
-  var rig = Rig {}
-  rig.send([slow, battery], :reading)
+  var rig = Rig<capacity> {}
+  rig.send_all([slow, battery], :reading)
   if each(false, true) { rig.service() }
-  rig.send([faster, fastest], :reading)
+  rig.send_all([faster, fastest], :reading)
   rig.service()
   rig.coast(1ms)
   expect rig.delivered() == [fastest, battery]
@@ -17,47 +17,47 @@ test "only the newest reading goes out, whether the old one was waiting or in a 
 }
 
 test "a reading that's outdated on the wire is reported as sent" {
-  var rig = Rig {}
-  rig.send([slow], :reading)
-  rig.run(50us)
-  rig.send([faster], :reading)
-  rig.run(1ms)
+  var rig = Rig<capacity> {}
+  rig.send(slow, :reading)
+  rig.run_for(50us)
+  rig.send(faster, :reading)
+  rig.run_for(1ms)
   expect rig.delivered() == [slow, faster] and rig.outcomes(slow) == [:sent]
 }
 
 test "events and readings with one identifier keep their order, and don't replace each other" {
-  var rig = Rig {}
-  rig.send([slow], :reading)
-  rig.send([faster], :event)
+  var rig = Rig<capacity> {}
+  rig.send(slow, :reading)
+  rig.send(faster, :event)
   expect rig.receipts.is_empty()
 
-  rig.send([fastest], :reading)
-  rig.run(1ms)
+  rig.send(fastest, :reading)
+  rig.run_for(1ms)
   expect rig.delivered() == [faster, fastest]
 }
 
 test "a reading can replace one in a full queue" {
-  var rig = Rig {}
-  rig.send([brake; capacity - 1])
-  rig.send([slow, faster], :reading)
+  var rig = Rig<capacity> {}
+  rig.send_all([brake; capacity - 1])
+  rig.send_all([slow, faster], :reading)
   expect rig.outcomes(slow) == [:replaced]
 }
 
 test "a reading that's refused leaves the one in the mailbox alone" {
-  var rig = Rig {}
-  rig.send([slow], :reading)
+  var rig = Rig<capacity> {}
+  rig.send(slow, :reading)
   rig.service()
-  rig.send([brake; capacity])
-  expect rig.send([faster], :reading) fails Full {}
-  rig.run(2ms)
+  rig.send_all([brake; capacity])
+  expect rig.send(faster, :reading) fails Full {}
+  rig.run_for(2ms)
   expect rig.outcomes(slow) == [:sent]
 }
 
 test "readings that come faster than the bus can carry them still keep it busy" {
-  var rig = Rig {}
+  var rig = Rig<capacity> {}
   for value in 0..130 {
-    rig.send([frame(0x400, u8(value))], :reading)
-    rig.run(10us)
+    rig.send(frame(0x400, u8(value)), :reading)
+    rig.run_for(10us)
   }
 
   expect rig.delivered() == List.filled_by(10, at => frame(0x400, u8(13 * at)))

@@ -2,53 +2,53 @@ import ../mailboxes { Full }
 import ./rig { Rig, battery, brake, capacity, frame, speed, trip }
 
 test "messages go out by urgency, and each gets a result with its ticket" {
-  var rig = Rig {}
-  rig.send([trip, speed, battery, brake])
-  rig.run(1ms)
+  var rig = Rig<capacity> {}
+  rig.send_all([trip, speed, battery, brake])
+  rig.run_for(1ms)
   expect rig.delivered() == [brake, speed, battery, trip]
-  expect rig.receipts.map(receipt => Int(receipt.ticket)) == [3, 1, 2, 0]
-  expect rig.receipts.all(receipt => receipt.outcome == :sent)
+  expect rig.results()
+    == [(3, :sent, 130us), (1, :sent, 260us), (2, :sent, 390us), (0, :sent, 520us)]
 }
 
 test "one service fills all three mailboxes" {
-  var rig = Rig {}
-  rig.send([trip, speed, battery, brake])
+  var rig = Rig<capacity> {}
+  rig.send_all([trip, speed, battery, brake])
   rig.service()
   rig.coast(1ms)
   expect rig.delivered() == [brake, speed, battery]
 }
 
 test "a later message can't overtake through a lower mailbox" {
-  var rig = Rig {}
-  rig.send([brake, frame(0x300, 1), frame(0x300, 2), frame(0x300, 3)])
-  rig.run(1ms)
+  var rig = Rig<capacity> {}
+  rig.send_all([brake, frame(0x300, 1), frame(0x300, 2), frame(0x300, 3)])
+  rig.run_for(1ms)
   expect rig.delivered() == [brake, frame(0x300, 1), frame(0x300, 2), frame(0x300, 3)]
 }
 
 test "a full queue refuses a message that's no more urgent than any in it" {
-  var rig = Rig {}
-  rig.send([speed; capacity])
-  expect rig.send([each(speed, trip)]) fails Full {}
-  rig.run(2ms)
+  var rig = Rig<capacity> {}
+  rig.send_all([speed; capacity])
+  expect rig.send(each(speed, trip)) fails Full {}
+  rig.run_for(2ms)
   expect rig.delivered() == [speed; capacity]
 }
 
 test "the brake gets into a full queue, in place of the newest of the least urgent" {
-  var rig = Rig {}
-  rig.send([frame(0x700, 1), frame(0x700, 2), speed, speed, speed, speed, brake])
+  var rig = Rig<capacity> {}
+  rig.send_all([frame(0x700, 1), frame(0x700, 2), speed, speed, speed, speed, brake])
   expect rig.outcomes(frame(0x700, 2)) == [:evicted]
-  rig.run(2ms)
+  rig.run_for(2ms)
   expect rig.delivered() == [brake, speed, speed, speed, speed, frame(0x700, 1)]
 }
 
 test "other nodes' frames with one identifier go oldest first, and ahead of mine" {
-  var rig = Rig {}
+  var rig = Rig<capacity> {}
   for other in [frame(0x700, 1), frame(0x300, 2), frame(0x700, 3), frame(0x300, 4)] {
     rig.bus.send_from_other_node(other)
   }
 
-  rig.send([frame(0x300, 5), frame(0x500, 6)])
-  rig.run(1ms)
+  rig.send_all([frame(0x300, 5), frame(0x500, 6)])
+  rig.run_for(1ms)
   expect rig.delivered().map(arrived => arrived.payload()[0]) == [2, 4, 5, 6, 1, 3]
   expect rig.bus.delivered[5].end == 780us
 }
