@@ -1,7 +1,7 @@
 // What README.md asks of the code that calls `service`.
 import ../can { Controller, Errors, Frame, Mailbox, MailboxStatus }
 import ../mailboxes { Driver }
-import ../simulator { Bus }
+import ../simulator { Bus, pass_time }
 import ./rig { Rig, brake, capacity, settings, speed }
 
 // A controller whose registers take 10 microseconds each, and whose interrupt stays raised until
@@ -9,8 +9,7 @@ import ./rig { Rig, brake, capacity, settings, speed }
 type Slow { bus: Bus = Bus(), is_raised: Bool = false }
 
 fn Slow.pass(edit self, time: Duration) {
-  deadline = @bus.now + time
-  while @bus.run_until(deadline) { @is_raised = true }
+  if pass_time(edit @bus, time) { @is_raised = true }
 }
 
 Slow is Controller {

@@ -1,7 +1,7 @@
 // A driver on a simulated bus, for the tests beside this file.
 import ../can { Controller, Frame, Id }
 import ../mailboxes { Driver, Kind, Outcome, Receipt, Settings, Ticket }
-import ../simulator { Bus }
+import ../simulator { Bus, pass_time }
 
 // This is small, so that a test can easily fill the queue.
 pub const capacity = 6
@@ -73,10 +73,7 @@ pub fn Rig.run_until<n>(edit self, end: Duration) {
 pub fn Rig.run_for<n>(edit self, time: Duration) { @run_until(@bus.now + time) }
 
 // Lets time pass with no service, as when interrupts are masked.
-pub fn Rig.coast<n>(edit self, time: Duration) {
-  end = @bus.now + time
-  while @bus.run_until(end) {}
-}
+pub fn Rig.coast<n>(edit self, time: Duration) { pass_time(edit @bus, time) }
 
 pub fn Rig.wake_at<n>(self) -> Duration? { (try @services.last()).1 }
 

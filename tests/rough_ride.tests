@@ -2,7 +2,7 @@
 import random
 import ../can { Controller, Errors, Frame, Id, Mailbox, MailboxStatus }
 import ../mailboxes { Accepted, Driver, Kind, Outcome, Receipt, Settings, Ticket }
-import ../simulator { Bus, Transmission }
+import ../simulator { Bus, Transmission, pass_time }
 import ./model { Model }
 import ./rig
 
@@ -49,8 +49,7 @@ type Awkward {
 }
 
 fn Awkward.pass(edit self, time: Duration) {
-  deadline = @bus.now + time
-  while @bus.run_until(deadline) { @has_interrupt = true }
+  if pass_time(edit @bus, time) { @has_interrupt = true }
 }
 
 // Each frame carries its message's number, which is `earlier_count` plus its ticket.

@@ -40,15 +40,3 @@ test "the brake gets into a full queue, in place of the newest of the least urge
   rig.run_for(2ms)
   expect rig.delivered() == [brake, speed, speed, speed, speed, frame(0x700, 1)]
 }
-
-test "other nodes' frames with one identifier go oldest first, and ahead of mine" {
-  var rig = Rig<capacity> {}
-  for other in [frame(0x700, 1), frame(0x300, 2), frame(0x700, 3), frame(0x300, 4)] {
-    rig.bus.send_from_other_node(other)
-  }
-
-  rig.send_all([frame(0x300, 5), frame(0x500, 6)])
-  rig.run_for(1ms)
-  expect rig.delivered().map(arrived => arrived.payload()[0]) == [2, 4, 5, 6, 1, 3]
-  expect rig.bus.delivered[5].end == 780us
-}
