@@ -1,6 +1,6 @@
 import ../can { Controller, Errors, MailboxStatus }
 import ../mailboxes { Driver }
-import ./rig { Rig, brake, frame, settings, trip }
+import ./rig { Rig, brake, frame, settings, speed, trip }
 
 // Runs the old driver, and replaces it at 50 microseconds.
 fn Rig.hand_over<n>(edit self) {
@@ -74,4 +74,59 @@ test "a new driver restarts a controller that gives nothing back while it's off 
   for status in [MailboxStatus.sent, :withdrawn, :sent] { Controller.status.answer_next(status) }
   expect driver.service(11ms).receipts().is_empty()
   expect Controller.load.calls.map(call => call.args.frame) == [brake]
+}
+
+test "a counter that's already at 96 starts a pause for a new driver" {
+  var rig = Rig<32> {}
+  rig.bus.add_noise(1560us)
+  rig.send(brake)
+  rig.run_until(1560us)
+  errors = with Controller = edit rig.bus { Controller.errors() }
+  expect errors.transmit == 96
+
+  rig.make_new_driver()
+  rig.send_all([speed, frame(0x020)])
+  rig.run_until(1s)
+  expect rig.arrivals() == [(frame(0x020), 1690us), (speed, 2690us)]
+}
+
+test "a new driver that's made in an outage waits a whole restart delay of its own" {
+  var rig = Rig<32> {}
+  rig.bus.add_noise(5ms)
+  rig.send(brake)
+  rig.run_until(8ms)
+  expect rig.is_bus_off()
+
+  rig.make_new_driver()
+  rig.send(frame(0x020))
+  rig.run_until(1s)
+  expect rig.arrivals() == [(frame(0x020), 21_130us)]
+  expect rig.results() == [(0, :sent, 21_130us)]
+}
+
+test "a third driver takes over while the second is still waiting for the first one's frame" {
+  var rig = Rig<32> {}
+  rig.send(trip)
+  rig.hand_over()
+  rig.send(brake)
+  rig.run_until(100us)
+  rig.make_new_driver()
+  rig.send(frame(0x020))
+  rig.run_until(1s)
+  expect rig.arrivals() == [(trip, 130us), (frame(0x020), 260us)]
+  expect rig.results() == [(0, :sent, 260us)]
+}
+
+test "messages are replaced and canceled at once while an old frame is leaving" {
+  var rig = Rig<32> {}
+  rig.send(trip)
+  rig.hand_over()
+  rig.send(frame(0x400, 1), :reading)
+  rig.send(brake)
+  rig.run_until(100us)
+  rig.send(frame(0x400, 2), :reading)
+  rig.cancel(1)
+  rig.run_until(1s)
+  expect rig.results() == [(0, :replaced, 100us), (1, :canceled, 100us), (2, :sent, 260us)]
+  expect rig.arrivals() == [(trip, 130us), (frame(0x400, 2), 260us)]
 }

@@ -62,3 +62,15 @@ test "readings that come faster than the bus can carry them still keep it busy" 
 
   expect rig.delivered() == List.filled_by(10, at => frame(0x400, u8(13 * at)))
 }
+
+test "a reading stays outdated if the one that replaced it is evicted" {
+  var rig = Rig<1> {}
+  rig.bus.send_from_other_node(frame(0x005))
+  rig.send(slow, :reading)
+  rig.run_until(50us)
+  rig.send(faster, :reading)
+  rig.send(brake)
+  rig.run_until(1s)
+  expect rig.results() == [(1, :evicted, 50us), (0, :replaced, 50us), (2, :sent, 260us)]
+  expect rig.arrivals() == [(frame(0x005), 130us), (brake, 260us)]
+}

@@ -1,3 +1,4 @@
+import ../can { Frame, Id }
 import ../mailboxes { Full }
 import ./rig { Rig, battery, brake, capacity, frame, speed, trip }
 
@@ -39,4 +40,36 @@ test "the brake gets into a full queue, in place of the newest of the least urge
   expect rig.outcomes(frame(0x700, 2)) == [:evicted]
   rig.run_for(2ms)
   expect rig.delivered() == [brake, speed, speed, speed, speed, frame(0x700, 1)]
+}
+
+test "messages that were withdrawn for more urgent ones count toward the queue's capacity" {
+  var rig = Rig<4> {}
+  rig.bus.send_from_other_node(frame(0x005))
+  rig.send_all([frame(0x700), frame(0x701), frame(0x702)])
+  rig.run_until(50us)
+  _ = rig.send_record(Id.standard(0x100), [[1], [2], [3]])
+  rig.run_until(60us)
+  expect rig.send(frame(0x7ff)) fails Full {}
+  rig.send(frame(0x300))
+  expect rig.results() == [(2, :evicted, 60us)]
+
+  rig.run_until(1s)
+  expect rig.arrivals() == [
+    (frame(0x005), 130us),
+    (frame(0x100, 1), 260us),
+    (frame(0x100, 2), 390us),
+    (frame(0x100, 3), 520us),
+    (frame(0x300), 650us),
+    (frame(0x700), 780us),
+    (frame(0x701), 910us),
+  ]
+}
+
+test "extended identifiers with low numbers outrank the brake, and can keep it out" {
+  var rig = Rig<4> {}
+  extended = Frame(Id.extended(0x400), [0])
+  rig.send_all([extended; 4])
+  expect rig.send(brake) fails Full {}
+  rig.run_until(1s)
+  expect rig.arrivals() == [180us, 360us, 540us, 720us].map(time => (extended, time))
 }
