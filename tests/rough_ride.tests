@@ -1,260 +1,12 @@
 // Random rides, in which the bus keeps moving between any two of the driver's register accesses.
 import random
-import ../can { Controller, Errors, Frame, Id, Mailbox, MailboxStatus }
-import ../mailboxes { Accepted, Driver, Kind, Outcome, Receipt, Settings, Ticket }
-import ../simulator { Bus, Transmission, pass_time }
-import ./model { Model }
+import ../mailboxes { Outcome, Settings }
+import ./awkward { Conditions }
+import ./ride as rides { Ride, ids }
 import ./rig
-
-const ids = [
-  Id.standard(0x000),
-  Id.standard(0x0ff),
-  Id.standard(0x100),
-  Id.extended(0x100 << 18),
-  Id.standard(0x400),
-  Id.standard(0x500),
-  Id.standard(0x7ff),
-  Id.extended(0x1fff_ffff),
-]
 
 // An extended frame with four bytes.
 const longest_frame = 240us
-
-// These let one ride differ from the next.
-data Conditions {
-  is_noisy: Bool,
-  has_deadlines: Bool,
-  has_records: Bool,
-  has_slow_registers: Bool,
-  has_slow_withdrawals: Bool,
-  drops_frames_when_off: Bool,
-}
-
-// A controller that's as awkward as the port allows, and shows the model all that the driver does.
-type Awkward {
-  conditions: Conditions,
-  rng: random.Rng,
-  bus: Bus = Bus(),
-  model: Model,
-
-  // How many messages earlier drivers accepted on this bus.
-  earlier_count: Int = 0,
-
-  was_asked: [Bool; 3] = [false; 3],
-  has_interrupt: Bool = false,
-  lost_races: Int = 0,
-  restarts: Int = 0,
-  loads_in_a_pause: Int = 0,
-  withdrawals_in_a_pause: Int = 0,
-}
-
-fn Awkward.pass(edit self, time: Duration) {
-  if pass_time(edit @bus, time) { @has_interrupt = true }
-}
-
-// Each frame carries its message's number, which is `earlier_count` plus its ticket.
-fn Awkward.is_this_drivers(self, transmission: Transmission) -> Bool {
-  transmission.frame.payload().be32(0) is some(number) and number >= @earlier_count
-}
-
-fn Awkward.next_number(self) -> Int { @earlier_count + @model.accepted_count }
-
-fn Awkward.before_access(edit self) {
-  if @conditions.has_slow_registers and @rng.chance(0.3) { @pass(1us * @rng.below(200)) }
-  is_off = with Controller = edit @bus { Controller.errors().is_bus_off }
-  for mailbox in 0..3 {
-    if (@was_asked[mailbox] and @rng.chance(0.2))
-        or (is_off and @conditions.drops_frames_when_off) {
-      with Controller = edit @bus { Controller.withdraw(mailbox) }
-    }
-  }
-}
-
-Awkward is Controller {
-  fn load(edit self, mailbox: Mailbox, frame: Frame) {
-    @before_access()
-    @model.see_load(mailbox, frame)
-    @loads_in_a_pause += Int(@model.errors.is_paused())
-    @was_asked[mailbox] = false
-    with Controller = edit @bus { Controller.load(mailbox, frame) }
-  }
-
-  fn withdraw(edit self, mailbox: Mailbox) {
-    @before_access()
-    @model.see_withdraw(mailbox)
-    @withdrawals_in_a_pause += Int(@model.errors.is_paused())
-    @was_asked[mailbox] = true
-    if not @conditions.has_slow_withdrawals {
-      with Controller = edit @bus { Controller.withdraw(mailbox) }
-    }
-  }
-
-  fn status(edit self, mailbox: Mailbox) -> MailboxStatus {
-    @before_access()
-    status = with Controller = edit @bus { Controller.status(mailbox) }
-    @model.see_status(mailbox, status)
-    if status == :sent and @was_asked[mailbox] { @lost_races += 1 }
-    status
-  }
-
-  fn errors(edit self) -> Errors {
-    @before_access()
-    errors = with Controller = edit @bus { Controller.errors() }
-    @model.errors.see_wire(@bus.delivered.find_last_where(sent => @is_this_drivers(sent)))
-    @model.errors.see_errors(errors)
-    errors
-  }
-
-  fn restart(edit self) {
-    @before_access()
-    @model.errors.see_restart()
-    @restarts += 1
-    with Controller = edit @bus { Controller.restart() }
-  }
-}
-
-type Ride<n> {
-  driver: Driver<n>,
-  world: Awkward,
-  receipts: List<Receipt> = [],
-  wake_at: Duration? = none,
-
-  // For each ticket, the time of the first service after it was accepted.
-  serviced_at: List<Duration> = [],
-
-  // For each ticket, its deadline. They have their own generator, so the rest of a ride is the same
-  // with and without them.
-  deadlines: List<Duration?> = [],
-  deadline_rng: random.Rng,
-
-  // How many services have left overdue messages for the next.
-  backlogs: Int = 0,
-
-  refused_records: Int = 0,
-  evictions_by_records: Int = 0,
-}
-
-fn Ride.new<n>(settings: Settings, conditions: Conditions, seed: u32) -> Ride<n> {
-  world = Awkward { conditions, rng: random.stream(seed, 1), model: Model(n, settings) }
-  Ride { driver: Driver<n>(settings), world, deadline_rng: random.stream(seed, 3) }
-}
-
-// Leaves the controller just as it is, even in the middle of a withdrawal or an outage.
-fn Ride.make_new_driver<n>(edit self, settings: Settings) {
-  @world.earlier_count = @world.next_number()
-  @world.model = Model(n, settings)
-  self = Ride { driver: Driver<n>(settings), world: @world, deadline_rng: @deadline_rng }
-}
-
-// Some are already past, and many are the same, so that they come due together.
-fn Ride.random_deadline<n>(edit self) -> Duration? {
-  if not @world.conditions.has_deadlines { return none }
-  now = @world.bus.now
-  match @deadline_rng.below(6) {
-    0 => none
-    1 => now + 1us * @deadline_rng.between(-100, 1000)
-    2 => now + 1us * @deadline_rng.below(40_000)
-    else => now.round_up(5ms)
-  }
-}
-
-fn Ride.send<n>(edit self, id: Id, kind: Kind) {
-  frame = Frame(id, u32(@world.next_number()).be_bytes())
-  deadline = @random_deadline()
-  accepted: Accepted? = @driver.send(frame, kind, deadline) catch _ { none }
-  expect accepted == @world.model.send(frame, kind, deadline)
-  if accepted is not none { @deadlines.push(deadline) }
-  if accepted?.dropped is some(receipt) { @receipts.push(receipt) }
-}
-
-fn Ride.send_record<n>(edit self, id: Id, count: Size) {
-  payloads = List.filled_by(count, at => u32(@world.next_number() + at).be_bytes())
-  deadline = @random_deadline()
-  expected = @world.model.send_record(payloads.map(payload => Frame(id, payload)), deadline)
-  record = @driver.send_record(id, payloads.map(payload => payload[..]), deadline) catch _ {
-    expect expected is none
-    @refused_records += 1
-    return
-  }
-
-  sends = expected else panic("the record should have been refused")
-  expect record.tickets() == sends.map(accepted => accepted.ticket)
-  expect record.dropped() == sends.filter_map(accepted => accepted.dropped)
-  @deadlines.grow_by(count, deadline)
-  @receipts.extend(record.dropped())
-  @evictions_by_records += record.dropped().size
-}
-
-// Records are rare, or runs of one identifier would fill the queue and leave few races to lose.
-fn Ride.send_at_random<n>(edit self, edit rng: random.Rng) {
-  id = ids[rng.below(ids.size)]
-  if @world.conditions.has_records and rng.chance(0.05) {
-    longest = if rng.chance(0.5) { 2 } else { 8 }  // Only short ones fit in the smallest queue.
-    @send_record(id, 1 + rng.below(longest))
-  } else {
-    @send(id, Kind.all[rng.below(2)])
-  }
-}
-
-fn Ride.cancel<n>(edit self, ticket: Ticket) {
-  canceled = @driver.cancel(ticket)
-  expect canceled == @world.model.cancel(ticket)
-  if canceled is some(receipt) { @receipts.push(receipt) }
-}
-
-fn Ride.service<n>(edit self) {
-  now = @world.bus.now
-  @serviced_at.grow_to(@world.model.accepted_count, now)
-  @world.has_interrupt = false
-  @world.model.see_service_start(now)
-  report = with Controller = edit @world { @driver.service(now) }
-  @receipts.extend(report.receipts())
-  @wake_at = report.wake_at
-  @backlogs += Int(@wake_at == now)
-  @world.model.see_service_end(report)
-}
-
-fn Ride.take_step<n>(edit self, edit rng: random.Rng) {
-  match rng.below(100) {
-    0..=34 => @send_at_random(edit rng)
-    35..=39 => @cancel(Ticket(@world.model.accepted_count - rng.below(8)))
-    40..=69 => @service()
-    70..=73 => @world.bus.send_from_other_node(Frame(Id.standard(0x80 + 0x100 * rng.below(8)), []))
-    74 if @world.conditions.is_noisy => @world.bus.add_noise(1us * rng.between(1, 9000))
-    75 => @world.pass(1ms * rng.below(12))
-    else => @world.pass(1us * rng.below(200))
-  }
-}
-
-// From here on the driver is serviced only at an interrupt or when it asks, so a message that it
-// forgets to be woken for gets no result.
-fn Ride.finish<n>(edit self) {
-  deadline = @world.bus.now + 2s
-  while @world.bus.now < deadline {
-    @service()
-    if @world.has_interrupt { continue }
-    if not @world.bus.run_until(@wake_at else deadline) and @wake_at is none { return }
-  }
-
-  panic("the driver never came to rest")
-}
-
-// Lets the driver finish, and compares its results with what crossed the wire.
-fn Ride.finish_and_check<n>(edit self) {
-  @finish()
-
-  tickets = @receipts.map(receipt => Int(receipt.ticket))
-  expect tickets.sorted() == List.filled_by(@world.model.accepted_count, ticket => ticket)
-
-  // What was reported as sent crossed the wire once and in order, and nothing else did.
-  sent = @receipts.filter(receipt => receipt.outcome == :sent)
-  expected = sent.sorted_by(receipt => receipt.ticket).map(receipt => receipt.frame)
-  own = @world.bus.delivered.filter(transmission => @world.is_this_drivers(transmission))
-  wire = own.map(transmission => transmission.frame)
-  for id in ids {
-    expect wire.filter(frame => frame.id == id) == expected.filter(frame => frame.id == id)
-  }
-}
 
 fn checked_ride<n>(
   settings: Settings,
