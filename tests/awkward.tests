@@ -1,7 +1,7 @@
 // The controller that random rides use.
 import random
 import ../can { Controller, Errors, Frame, Mailbox, MailboxStatus }
-import ../simulator { Bus, Transmission, pass_time }
+import ../simulator { Bus, pass_time }
 import ./model { Model }
 
 // These let one ride differ from the next.
@@ -12,6 +12,12 @@ pub data Conditions {
   has_slow_registers: Bool,
   has_slow_withdrawals: Bool,
   drops_frames_when_off: Bool,
+}
+
+// The same, but on a controller that takes no time. A slow one can start a frame between the start
+// of a service and its withdrawal, so tests of when frames start need this.
+pub fn Conditions.made_prompt(self) -> Conditions {
+  Conditions { ..self, has_slow_registers: false, has_slow_withdrawals: false }
 }
 
 // A controller that's as awkward as the port allows, and shows the model all that the driver does.
@@ -36,12 +42,17 @@ pub fn Awkward.pass(edit self, time: Duration) {
   if pass_time(edit @bus, time) { @has_interrupt = true }
 }
 
-// Each frame carries its message's number, which is `earlier_count` plus its ticket.
-pub fn Awkward.is_this_drivers(self, transmission: Transmission) -> Bool {
-  transmission.frame.payload().be32(0) is some(number) and number >= @earlier_count
+// Each driver's tickets start at 0, so a frame carries its ticket plus `earlier_count`. No two
+// frames on a ride then have the same number.
+pub fn Awkward.payload_for(self, ticket: Int) -> [u8; 4] { u32(@earlier_count + ticket).be_bytes() }
+
+// Returns none for an earlier driver's frame, or another node's, which has no payload.
+pub fn Awkward.ticket_of(self, frame: Frame) -> Size? {
+  number = try frame.payload().be32(0)
+  Size.of(Int(number) - @earlier_count)
 }
 
-pub fn Awkward.next_number(self) -> Int { @earlier_count + @model.accepted_count }
+pub fn Awkward.is_this_drivers(self, frame: Frame) -> Bool { @ticket_of(frame) is not none }
 
 fn Awkward.before_access(edit self) {
   if @conditions.has_slow_registers and @rng.chance(0.3) { @pass(1us * @rng.below(200)) }
@@ -84,7 +95,7 @@ pub Awkward is Controller {
   fn errors(edit self) -> Errors {
     @before_access()
     errors = with Controller = edit @bus { Controller.errors() }
-    @model.errors.see_wire(@bus.delivered.find_last_where(sent => @is_this_drivers(sent)))
+    @model.errors.see_wire(@bus.delivered.find_last_where(sent => @is_this_drivers(sent.frame)))
     @model.errors.see_errors(errors)
     errors
   }

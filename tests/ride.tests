@@ -45,7 +45,7 @@ pub fn Ride.new<n>(settings: Settings, conditions: Conditions, seed: u32) -> Rid
 
 // Leaves the controller just as it is, even in the middle of a withdrawal or an outage.
 pub fn Ride.make_new_driver<n>(edit self, settings: Settings) {
-  @world.earlier_count = @world.next_number()
+  @world.earlier_count += @world.model.accepted_count
   @world.model = Model(n, settings)
   self = Ride { driver: Driver<n>(settings), world: @world, deadline_rng: @deadline_rng }
 }
@@ -63,7 +63,7 @@ fn Ride.random_deadline<n>(edit self) -> Duration? {
 }
 
 pub fn Ride.send<n>(edit self, id: Id, kind: Kind) {
-  frame = Frame(id, u32(@world.next_number()).be_bytes())
+  frame = Frame(id, @world.payload_for(@world.model.accepted_count))
   deadline = @random_deadline()
   accepted: Accepted? = @driver.send(frame, kind, deadline) catch _ { none }
   expect accepted == @world.model.send(frame, kind, deadline)
@@ -72,7 +72,7 @@ pub fn Ride.send<n>(edit self, id: Id, kind: Kind) {
 }
 
 fn Ride.send_record<n>(edit self, id: Id, count: Size) {
-  payloads = List.filled_by(count, at => u32(@world.next_number() + at).be_bytes())
+  payloads = List.filled_by(count, at => @world.payload_for(@world.model.accepted_count + at))
   deadline = @random_deadline()
   expected = @world.model.send_record(payloads.map(payload => Frame(id, payload)), deadline)
   record = @driver.send_record(id, payloads.map(payload => payload[..]), deadline) catch _ {
@@ -133,11 +133,11 @@ pub fn Ride.take_step<n>(edit self, edit rng: random.Rng) {
 // From here on the driver is serviced only at an interrupt or when it asks, so a message that it
 // forgets to be woken for gets no result.
 fn Ride.finish<n>(edit self) {
-  deadline = @world.bus.now + 2s
-  while @world.bus.now < deadline {
+  end = @world.bus.now + 2s
+  while @world.bus.now < end {
     @service()
     if @world.has_interrupt { continue }
-    if not @world.bus.run_until(@wake_at else deadline) and @wake_at is none { return }
+    if not @world.bus.run_until(@wake_at else end) and @wake_at is none { return }
   }
 
   panic("the driver never came to rest")
@@ -153,8 +153,8 @@ pub fn Ride.finish_and_check<n>(edit self) {
   // What was reported as sent crossed the wire once and in order, and nothing else did.
   sent = @receipts.filter(receipt => receipt.outcome == :sent)
   expected = sent.sorted_by(receipt => receipt.ticket).map(receipt => receipt.frame)
-  own = @world.bus.delivered.filter(transmission => @world.is_this_drivers(transmission))
-  wire = own.map(transmission => transmission.frame)
+  delivered = @world.bus.delivered.map(transmission => transmission.frame)
+  wire = delivered.filter(frame => @world.is_this_drivers(frame))
   for id in ids {
     expect wire.filter(frame => frame.id == id) == expected.filter(frame => frame.id == id)
   }

@@ -47,47 +47,25 @@ test "the rules hold with any settings, in small and large queues" (
 
 // This judges by the wire alone, so it would catch a mistake that the model shares with the driver.
 test "no frame starts while a more urgent one that a service has seen is still to go" (
-  is_noisy: Bool,
-  has_deadlines: Bool,
-  has_records: Bool,
-  drops_frames_when_off: Bool,
+  conditions: Conditions,
   seed: u32,
 ) {
-  // A slow controller can start a frame between the start of a service and its withdrawal.
-  conditions = Conditions {
-    is_noisy,
-    has_deadlines,
-    has_records,
-    has_slow_registers: false,
-    has_slow_withdrawals: false,
-    drops_frames_when_off,
-  }
-
-  ride = checked_ride<6>(random_settings(seed), conditions, seed, 400)
+  ride = checked_ride<6>(random_settings(seed), conditions.made_prompt(), seed, 400)
   wire = ride.world.bus.delivered.filter(transmission => transmission.sender != :other_node)
   for at, urgent in wire {
-    ticket = urgent.frame.payload().be32(0) else panic("each frame carries its ticket")
+    ticket = ride.world.ticket_of(urgent.frame) else panic("it isn't this driver's frame")
     for earlier in wire[..at] {
       expect earlier.frame.id <= urgent.frame.id or earlier.start < ride.serviced_at[ticket]
     }
   }
 }
 
-// So does this. It's what README.md's limit on lateness rests on.
+// This judges by the wire and the receipts, and is what README.md's limit on lateness rests on.
 test "serviced on time, no frame starts once it's overdue, and each expiry is on time" (
-  has_records: Bool,
-  drops_frames_when_off: Bool,
+  others: Conditions,
   seed: u32,
 ) {
-  conditions = Conditions {
-    is_noisy: true,
-    has_deadlines: true,
-    has_records,
-    has_slow_registers: false,
-    has_slow_withdrawals: false,
-    drops_frames_when_off,
-  }
-
+  conditions = Conditions { ..others, is_noisy: true, has_deadlines: true }.made_prompt()
   var rng = random.stream(seed, 0), ride = Ride<32>(random_settings(seed), conditions, seed)
   for _ in 0..40 {
     if rng.chance(0.1) { ride.world.bus.add_noise(1us * rng.between(1, 9000)) }
@@ -95,9 +73,9 @@ test "serviced on time, no frame starts once it's overdue, and each expiry is on
     end = ride.world.bus.now + 1us * rng.between(1, 2000)
     while ride.world.bus.now < end {
       now = ride.world.bus.now
-      earlier_count = ride.receipts.size
+      receipt_count = ride.receipts.size
       ride.service()
-      for receipt in ride.receipts[earlier_count..] {
+      for receipt in ride.receipts[receipt_count..] {
         if receipt.outcome != :expired { continue }
         deadline = ride.deadlines[Int(receipt.ticket)] else panic("it has no deadline")
         expect deadline
@@ -110,7 +88,7 @@ test "serviced on time, no frame starts once it's overdue, and each expiry is on
   }
 
   for transmission in ride.world.bus.delivered {
-    ticket = transmission.frame.payload().be32(0) else panic("each frame carries its ticket")
+    ticket = ride.world.ticket_of(transmission.frame) else panic("it isn't this driver's frame")
     if ride.deadlines[ticket] is some(deadline) { expect transmission.start < deadline }
   }
 }
@@ -157,19 +135,10 @@ test "the rules hold whatever earlier drivers left in the controller" (
 
 // This judges by the wire alone.
 test "no frame of an old driver's starts after the new one's first service" (
-  is_noisy: Bool,
-  drops_frames_when_off: Bool,
+  others: Conditions,
   seed: u32,
 ) {
-  conditions = Conditions {
-    is_noisy,
-    has_deadlines: true,
-    has_records: true,
-    has_slow_registers: false,
-    has_slow_withdrawals: false,
-    drops_frames_when_off,
-  }
-
+  conditions = Conditions { ..others, has_deadlines: true, has_records: true }.made_prompt()
   var rng = random.stream(seed, 0), ride = Ride<6>(rig.settings, conditions, seed)
   for _ in 0..100 { ride.take_step(edit rng) }
   ride.make_new_driver(rig.settings)
@@ -180,7 +149,7 @@ test "no frame of an old driver's starts after the new one's first service" (
   for sent in ride.world.bus.delivered {
     expect sent.start < handed_over_at
       or sent.sender == :other_node
-      or ride.world.is_this_drivers(sent)
+      or ride.world.is_this_drivers(sent.frame)
   }
 }
 
