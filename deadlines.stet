@@ -6,8 +6,8 @@
 // A function with a `proved require` is `internal`. If it were `pub`, each user's release would
 // have to prove that of its callers again.
 
+import ./heap_shape { is_on_path, level_count }
 import ./message { Message, is_due }
-import ./queue { level_count }
 
 // The earlier of two times, where none means never.
 pub fn sooner(a: Duration?, b: Duration?) -> Duration? {
@@ -79,7 +79,7 @@ fn overdue_child(earliest: [Duration?], at: Size, now: Duration) -> Int {
 
 // The rest of this file is for the proofs.
 
-// Each pass of a loop in this file makes one of these calls, so this measures its work.
+// A visit is a look at the deadlines at one position. Each pass of a loop in this file makes one.
 pub spec fn visits() -> Int { earliest_from.calls.size + overdue_child.calls.size }
 
 pub spec fn is_index(earliest: [Duration?], heap: [Message]) -> Bool {
@@ -109,13 +109,6 @@ spec fn time_at(earliest: [Duration?], at: Int) -> Duration? {
   if 0 <= at < earliest.size { earliest[at] } else { none }
 }
 
-// It's `lowest`, or one of the positions above that.
-pub spec fn is_on_path(at: Int, lowest: Int) -> Bool {
-  claim if result { at <= lowest }
-
-  at == lowest or (lowest > 0 and is_on_path(at, (lowest - 1) / 2))
-}
-
 pub spec fn is_same_off_path(heap: [Message], before: [Message], lowest: Int) -> Bool {
   every at in 0..max(heap.size, before.size) {
     is_on_path(at, lowest) or (at < heap.size and at < before.size and heap[at] == before[at])
@@ -134,13 +127,6 @@ pub spec fn is_ready_to_refresh(
 
 pub spec fn is_no_later(a: Duration?, b: Duration?) -> Bool {
   if b is some(limit) { a is some(time) and time <= limit }
-}
-
-pub proof fn path_goes_up(at: Int, lowest: Int) {
-  require at > 0, is_on_path(at, lowest)
-  claim is_on_path((at - 1) / 2, lowest)
-
-  if at != lowest { path_goes_up(at, (lowest - 1) / 2) }
 }
 
 pub proof fn one_path_changed(

@@ -10,9 +10,10 @@ part terms
 import ./can { Controller, Errors, Frame, Id, Mailbox, mailbox_count, max_payload_size }
 import ./deadlines { sooner }
 import ./health { Health }
+import ./heap_shape { level_count }
 import ./leftovers { Leftovers, has_finished }
 import ./message as messages { Message, blank }
-import ./queue { Queue, level_count, max_steps, steps }
+import ./queue { Queue, max_steps, steps }
 
 pub type Delay = health.Delay
 pub type Settings = health.Settings

@@ -2,7 +2,8 @@
 // standard Heap may allocate, and can't remove an item from its middle.
 
 import ./can { Id }
-import ./deadlines { is_no_later, is_on_path, is_same_off_path, one_path_changed }
+import ./deadlines { is_no_later, is_same_off_path, one_path_changed }
+import ./heap_shape { is_on_path, level_count, path_goes_up }
 import ./message { Message, Ticket, blank }
 
 pub type Queue<n> {
@@ -184,7 +185,7 @@ fn sift_up(edit heap: [Message], start: Size, message: Message) {
     parent = (hole - 1) / 2
     if not message.goes_before(heap[parent]) { break }
     heap[hole] = heap[parent]
-    proof deadlines.path_goes_up(hole, start)
+    proof path_goes_up(hole, start)
     hole = parent
   }
 
@@ -220,16 +221,13 @@ fn sift_down(edit heap: [Message], start: Size, message: Message) -> Size {
 
 // The rest of this file is for the proofs.
 
-// Each pass of a loop in this file compares two messages, so this measures the queue's work.
+// A step compares two messages, or looks at the deadlines at one position. Each pass of a loop here
+// or in deadlines.stet takes at least one, so this measures the queue's work.
 pub spec fn steps() -> Int { Message.goes_before.calls.size + deadlines.visits() }
 
-// The most that it takes to add or remove one message.
+// The most steps that it takes to add or remove one message. For each level, a removal makes two
+// comparisons, and redoes the deadlines on two paths.
 pub spec fn max_steps(size: Int) -> Int { 4 * level_count(size) }
-
-// The height of a heap of this size.
-pub spec fn level_count(size: Int) -> Int {
-  if u64.of(size) is some(bits) { bits.bit_width() } else { 0 }
-}
 
 pub spec fn Queue.copies<n>(self, ticket: Ticket) -> Int {
   opaque

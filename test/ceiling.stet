@@ -1,5 +1,6 @@
 // Checks that no service takes nearly as long as one search of a very large queue. The claims count
-// only comparisons and calls to the controller, and this measures all the rest of the work too.
+// only calls to the controller and steps in the heap, each of which is a comparison or a look at
+// the deadlines. This measures all the rest of the work too.
 //
 // A random ride is taken several times, and each service is judged by its quickest time, so a busy
 // machine doesn't matter. That's done without deadlines, and then with a queue that's full of them.
