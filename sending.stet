@@ -11,30 +11,16 @@ pub fn Driver.send<n>(
   kind: Kind = :event,
   deadline: Duration? = none,
 ) -> Accepted fails Full {
-  // Less urgent messages never keep one out, or push one out.
+  // Less urgent messages never keep one out, and a refusal changes nothing.
   claim if fails {
     self == old self
       and @waiting.size >= n
       and every other in @waiting.messages() { other.id() <= frame.id }
   }
 
+  // Nor do they push one out. A reading always replaces one that's waiting.
   claim if succeeds and result.dropped is some(receipt) {
-    match receipt.outcome {
-      :evicted => {
-        old @waiting.size >= n and frame.id < receipt.frame.id and (old self).has_waiting(receipt)
-      }
-      :replaced => {
-        kind == :reading and any older in (old @waiting).messages() {
-          is_reading(older, frame.id) and receipt == older.receipt(:replaced)
-        }
-      }
-      :sent | :canceled | :expired => false
-    }
-  }
-
-  // Only the least urgent message is evicted, and a reading always replaces one that's waiting.
-  claim if succeeds and result.dropped is some(receipt) and receipt.outcome == :evicted {
-    every other in (old @waiting).messages() { other.frame.id <= receipt.frame.id }
+    (old self).may_drop(receipt, frame.id, kind)
   }
 
   claim if kind == :reading
@@ -42,25 +28,18 @@ pub fn Driver.send<n>(
     succeeds and result.dropped?.outcome == :replaced
   }
 
-  // It's queued under the next ticket, and nothing else is lost but what's reported as dropped.
+  // It's queued under the next ticket, and nothing else in the queue is new.
   claim if succeeds {
-    @waiting.messages().has(Message { ticket: result.ticket, frame, kind, deadline })
+    Int(result.ticket) == old @accepted_count
+      and @accepted_count == old @accepted_count + 1
+      and @has_queued_only(Message { ticket: result.ticket, frame, kind, deadline }, old self)
   }
 
-  claim if succeeds {
-    Int(result.ticket) == old @accepted_count and @accepted_count == old @accepted_count + 1
-  }
-
+  // Nothing is lost but what's reported as dropped.
   claim if succeeds {
     every ticket: Ticket {
       @copies(ticket) + Int(result.dropped?.ticket == ticket)
         == (old self).copies(ticket) + Int(result.ticket == ticket)
-    }
-  }
-
-  claim every held: Message {
-    if succeeds and @holds(held) {
-      (old self).holds(held) or held == Message { ticket: result.ticket, frame, kind, deadline }
     }
   }
 
@@ -71,33 +50,6 @@ pub fn Driver.send<n>(
   claim every mailbox in 0..mailbox_count {
     is_outdated = succeeds and kind == :reading and is_reading(@slots[mailbox]?.message, frame.id)
     @drop_reason(mailbox) == if is_outdated { :replaced } else { (old self).drop_reason(mailbox) }
-  }
-
-  // An event uses up one place, and changes no more than it must. `send_record` relies on these.
-  claim if kind == :event {
-    fails == ((old self).room_for(frame.id) == 0) and @slots == old @slots
-  }
-
-  claim if kind == :event and succeeds {
-    @room_for(frame.id) == (old self).room_for(frame.id) - 1
-      and @free_count() == max((old self).free_count() - 1, 0)
-      and (result.dropped is none) == ((old self).free_count() > 0)
-  }
-
-  claim if kind == :event and succeeds and result.dropped is some(receipt) {
-    @has_evicted(receipt, frame.id, old self)
-  }
-
-  claim every held: Message {
-    if succeeds and @waiting.holds(held) {
-      (old @waiting).holds(held) or held == Message { ticket: result.ticket, frame, kind, deadline }
-    }
-  }
-
-  claim every held: Message {
-    if succeeds and kind == :event and (old @waiting).holds(held) and held.id() <= frame.id {
-      @waiting.holds(held)
-    }
   }
 
   message = Message { ticket: Ticket(@accepted_count), frame, kind, deadline }
@@ -205,10 +157,34 @@ pub fn Driver.send_record<n>(
       if @waiting.holds(other) { (old @waiting).holds(other) or other.id() == id }
     }
 
-    record.add(@send(Frame(id, payload), :event, deadline))
+    record.add(@send_record_frame(Frame(id, payload), deadline))
   }
 
   record
+}
+
+// Sends an event. These claims add to `send`'s, and are only steps toward those of `send_record`.
+fn Driver.send_record_frame<n>(edit self, frame: Frame, deadline: Duration?) -> Accepted {
+  // It uses up one place, which is a free one if there is any.
+  claim fails == ((old self).room_for(frame.id) == 0)
+  claim if succeeds {
+    @room_for(frame.id) == (old self).room_for(frame.id) - 1
+      and @free_count() == max((old self).free_count() - 1, 0)
+      and (result.dropped is none) == ((old self).free_count() > 0)
+  }
+
+  // This puts `may_drop` in a form that stays true while the later frames are sent.
+  claim if succeeds and result.dropped is some(receipt) {
+    @has_evicted(receipt, frame.id, old self)
+  }
+
+  // It leaves the mailboxes alone, and each message that's at least as urgent.
+  claim @slots == old @slots
+  claim every held: Message {
+    if succeeds and (old @waiting).holds(held) and held.id() <= frame.id { @waiting.holds(held) }
+  }
+
+  @send(frame, :event, deadline)
 }
 
 // Whether `send` would accept this many events in a row. Each takes a free place, or else that of a

@@ -72,6 +72,30 @@ spec fn is_reading(message: Message?, id: Id) -> Bool {
 
 spec fn is_sent(receipt: Receipt) -> Bool { receipt.outcome == :sent }
 
+// Getting into the queue.
+
+// A new message with this identifier and kind may take the place of the receipt's. Only the least
+// urgent message is evicted, only from a full queue, and only for a more urgent one.
+spec fn Driver.may_drop<n>(self, receipt: Receipt, id: Id, kind: Kind) -> Bool {
+  match receipt.outcome {
+    :evicted => @has_waiting(receipt)
+      and @waiting.size >= n
+      and id < receipt.frame.id
+      and every other in @waiting.messages() { other.frame.id <= receipt.frame.id }
+    :replaced => kind == :reading and any older in @waiting.messages() {
+      is_reading(older, id) and receipt == older.receipt(:replaced)
+    }
+    :sent | :canceled | :expired => false
+  }
+}
+
+// The message is waiting, and each other one that's waiting was so `before`.
+spec fn Driver.has_queued_only<n>(self, message: Message, before: Driver<n>) -> Bool {
+  @waiting.messages().has(message) and every held: Message {
+    if @waiting.holds(held) { before.waiting.holds(held) or held == message }
+  }
+}
+
 // Records.
 
 spec fn Driver.free_count<n>(self) -> Int {
