@@ -106,3 +106,9 @@ pub port Controller {
   // Begins to rejoin the bus. It must do nothing if the controller is rejoining, or has rejoined.
   restart()
 }
+
+// This is for the driver's claims. The controller has said that the mailbox isn't pending, during
+// the call that the claim is about.
+internal spec fn has_finished(mailbox: Mailbox) -> Bool {
+  Controller.status(mailbox) returned :sent or Controller.status(mailbox) returned :withdrawn
+}

@@ -1,7 +1,7 @@
 // The frames that were in the mailboxes before this driver was made. It can't know what they are,
-// so it asks for them all, and doesn't care whether they leave or come back.
+// so it withdraws them all, and doesn't care whether they leave or come back.
 
-import ./can { Controller, Mailbox, mailbox_count }
+import ./can { Controller, Mailbox, has_finished, mailbox_count }
 
 type Leftover = unknown | withdrawing | gone
 
@@ -11,15 +11,20 @@ pub fn Leftovers.new() -> Leftovers { Leftovers {} }
 
 pub fn Leftovers.are_gone(self) -> Bool { @frames.all(frame => frame == :gone) }
 
-// Asks for each frame that's still pending, unless it already has, and sees which have gone.
-pub fn Leftovers.clear_out(edit self) {
+// Begins to withdraw each frame that's still pending, unless it already has, and sees which have
+// gone. Once they all have, it does nothing.
+pub fn Leftovers.withdraw_all(edit self) {
   claim every mailbox in 0..mailbox_count { @has_dealt_with(mailbox, old self) }
   claim every mailbox in 0..mailbox_count {
     (old self).needs_asking(mailbox) == Controller.withdraw(mailbox) called
   }
 
   claim Controller.status.calls.size <= 6 and Controller.withdraw.calls.size <= 3
+  claim if (old self).are_gone() {
+    Controller.status never called and Controller.withdraw never called
+  }
 
+  if @are_gone() { return }
   for mailbox in 0..mailbox_count {
     if @frames[mailbox] == :unknown {
       is_pending = Controller.status(mailbox) == :pending
@@ -54,8 +59,4 @@ pub spec fn Leftovers.has_dealt_with(self, mailbox: Mailbox, before: Leftovers) 
       and Controller.status(mailbox) returned :pending
       and (before.frames[mailbox] == :withdrawing or Controller.withdraw(mailbox) called)
   }
-}
-
-pub spec fn has_finished(mailbox: Mailbox) -> Bool {
-  Controller.status(mailbox) returned :sent or Controller.status(mailbox) returned :withdrawn
 }

@@ -8,11 +8,13 @@ pub module
 
 part results, sending, service, terms
 
-import ./can { Controller, Errors, Frame, Id, Mailbox, mailbox_count, max_payload_size }
+import ./can {
+  Controller, Errors, Frame, Id, Mailbox, has_finished, mailbox_count, max_payload_size,
+}
 import ./deadlines { sooner }
 import ./health { Health }
 import ./heap_shape { level_count }
-import ./leftovers { Leftovers, has_finished }
+import ./leftovers { Leftovers }
 import ./message as messages { Message, blank }
 import ./queue { Queue, max_steps, steps }
 

@@ -29,7 +29,7 @@ pub fn Driver.service<n>(edit self, now: Duration) -> Report uses Controller {
     if @is_free(mailbox) { (old self).knows_idle(mailbox) }
   }
 
-  // It asks for what an earlier driver left pending, and loads nothing until all of that has gone.
+  // It withdraws what an earlier driver left pending, and loads nothing until all of that has gone.
   claim every mailbox in 0..mailbox_count { @leftovers.has_dealt_with(mailbox, old @leftovers) }
   claim before Controller.load(_, _) {
     every mailbox in 0..mailbox_count { (old @leftovers).is_gone(mailbox) or has_finished(mailbox) }
@@ -95,6 +95,11 @@ pub fn Driver.service<n>(edit self, now: Duration) -> Report uses Controller {
   claim terminates
   claim never uses Queue.messages
   claim never uses Queue.find_last
+
+  // There's 1 call to read the errors, 1 to restart, and 6 for each mailbox:
+  // - Usually that's 2 in `clear_out`, and 2 for each of its two moves in `refill`.
+  // - If the service began with an earlier driver's frames, it's 3 in `withdraw_all`, and 2 for one
+  //   move in `refill`, since this driver has nothing to clear out or swap.
   claim controller_calls() <= 20
 
   // For each level of the heap, that's 5 for each expiry, and 4 for each of nine moves to or from a
@@ -105,8 +110,13 @@ pub fn Driver.service<n>(edit self, now: Duration) -> Report uses Controller {
 
   var report = Report {}
   @expire_waiting(now, edit report)
-  if @leftovers.are_gone() { @clear_out(now, edit report) } else { @leftovers.clear_out() }
-  if @leftovers.are_gone() { @refill(now, edit report) }
+
+  // The mailboxes are this driver's once an earlier one's frames have gone, which may be just now.
+  @leftovers.withdraw_all()
+  if @leftovers.are_gone() {
+    @clear_out(now, edit report)
+    @refill(now, edit report)
+  }
 
   @health.plan_restart(now, has_sent: report.receipts().any(receipt => receipt.outcome == :sent))
   if @health.take_restart(now) { Controller.restart() }
@@ -178,7 +188,7 @@ fn Driver.clear_out<n>(edit self, now: Duration, edit report: Report) {
   }
 
   claim has_made_way() or self == old self
-  claim controller_calls() <= 6
+  claim controller_calls() <= 2 * (old self).loaded_count()
   claim steps() <= 3 * max_steps(n + mailbox_count)
   claim is_balanced(self, report, old self, old report) and @alters_nothing(old self)
 
@@ -197,7 +207,7 @@ fn Driver.clear_out<n>(edit self, now: Duration, edit report: Report) {
     }
 
     invariant every later in mailbox..mailbox_count { @slots[later] == old @slots[later] }
-    invariant controller_calls() <= 2 * mailbox
+    invariant controller_calls() <= 2 * (old @slots)[..mailbox].count(slot => slot is not none)
     invariant steps() <= mailbox * max_steps(n + mailbox_count)
 
     if @slots[mailbox] is some(loaded) and not @may_stay(loaded, now) { @withdraw(mailbox) }
