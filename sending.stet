@@ -164,7 +164,8 @@ pub fn Driver.send_record<n>(
 }
 
 // Sends an event. These claims add to `send`'s, and are only steps toward those of `send_record`.
-fn Driver.send_record_frame<n>(edit self, frame: Frame, deadline: Duration?) -> Accepted {
+// Without `inline`, a record is a few percent slower.
+inline fn Driver.send_record_frame<n>(edit self, frame: Frame, deadline: Duration?) -> Accepted {
   // It uses up one place, which is a free one if there is any.
   claim fails == ((old self).room_for(frame.id) == 0)
   claim if succeeds {
