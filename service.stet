@@ -193,14 +193,11 @@ fn Driver.clear_out<n>(edit self, now: Duration, edit report: Report) {
   claim is_balanced(self, report, old self, old report) and @alters_nothing(old self)
 
   for mailbox in 0..mailbox_count {
-    invariant report.continues(old report)
+    // A mailbox that has been dealt with stays so, which is why one look at each is enough.
+    invariant every done in 0..mailbox { not @overstays(done, now) }
     invariant report.count <= old report.count + mailbox
     invariant report.count + @loaded_count() <= old report.count + (old self).loaded_count()
-    invariant every done in 0..mailbox { not @overstays(done, now) }
-    invariant @has_told_controller(old self)
-    invariant @heeds_controller(old self, report)
     invariant every other in 0..mailbox_count { @slots[other] is none or not has_finished(other) }
-    invariant report.count == old report.count + (old self).settled_count(now)
     invariant (old self).reports_drops(report, now)
     invariant every other in 0..mailbox_count {
       @slots[other] is none or @has_kept(other, old self)
